@@ -1,0 +1,74 @@
+// A marina's sublet desk: berth holders release empty nights, and visiting skippers book them.
+//
+// NOTES.md lists what must never happen. `State.rules` in rules.stet refuses any change that would
+// do one of those things, whichever route makes it, and access.stet says who may see what.
+
+import codec
+import cores
+import keys { Keys }
+import settings
+import system
+import server/auth
+import server/config
+import server/http
+import server/saved_state
+import ./people
+import ./state { database, Role }
+
+fn add_routes(edit router: http.Router<Text>) {
+  people.add_routes(edit router)
+  router.health("/healthz", () => true)
+}
+
+// The harbormaster's token is a setting. Everyone else's was issued by the harbormaster, and only
+// its hash is stored.
+fn sign_in(harbormaster_token: keys.Key, request: http.SignInRequest) -> auth.SignIn<Text> {
+  proof = auth.verify_key("harbormaster", request.bearer(), harbormaster_token) catch e {
+    return auth.key_unavailable(e)
+  }
+
+  if proof is not none { return auth.by_proof(proof, Role.harbormaster.rank) }
+
+  auth.by_hash(request.bearer(), hash => {
+    (id, role) = database.state().token_owner(codec.hex(hash)) else return :unknown
+    :found(id, role.rank)
+  })
+}
+
+fn read_harbormaster_token() -> keys.Key {
+  token =
+    Keys.get("HARBORMASTER_TOKEN") else fail settings.invalid("HARBORMASTER_TOKEN", "is required")
+  if not keys.has_min_size(token, 16) {
+    fail settings.invalid("HARBORMASTER_TOKEN", "must have at least 16 characters")
+  }
+
+  token
+}
+
+fn main() {
+  system.private_file_modes()  // so that this machine's other users can't read what it saves
+  host = settings.host("HOST") else "127.0.0.1"
+  port = settings.port("PORT") else 8080
+  harbormaster_token = read_harbormaster_token()
+  http_config = http.Config {
+    max_body: 65_536,
+    staff_role: Role.harbormaster.rank,
+    logged_params: ["id"],
+  }
+
+  // Check the settings first, since opening the data may upgrade it, and that can't be undone.
+  http_config.validate(host)
+  with saved_state.Store = database.open() {
+    cores.each(config.core_count(port), _ => {
+      http.serve(
+        host,
+        port,
+        http_config,
+        request => sign_in(harbormaster_token, request),
+        http.coded_errors,
+        add_routes,
+        store: database.upkeep(),
+      )
+    })
+  }
+}

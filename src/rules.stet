@@ -1,0 +1,22 @@
+// What every change has to keep true. The rules run after each change, which isn't saved if it
+// breaks one, and they're also proved for every route.
+part of state
+
+pub State is saved_state.Stored {
+  fn rules(before: State, after: State, edit tx: Tx) {
+    State { people } = after  // A new table won't compile until it's listed here.
+    is_harbormaster = tx.role == Role.harbormaster.rank
+
+    kept_people = tx.keeps_rule(
+      "only the harbormaster registers people and issues tokens",
+      people.all_changes(before.people, (_, _, _) => is_harbormaster),
+    )
+    proved require kept_people
+  }
+
+  // A token may be withdrawn while a request that used it waits for its turn.
+  fn check_caller(self, user: saved_state.AppUser, _now: Moment) {
+    token_hash = user.key_hash else return
+    if @token_owner(token_hash) is none { fail error.new(401, code: "token_withdrawn") }
+  }
+}

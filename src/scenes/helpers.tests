@@ -1,0 +1,27 @@
+// Helpers for the tests that run the whole server, on a simulated network, disk and clock.
+import json
+import server/scenarios { Reply, TestClient, as_user }
+import /src/main
+
+const harbormaster_token = "the-harbormasters-test-token"
+
+pub fn with_server(scene: fn()) {
+  scenarios.run(main.main, settings: ["HARBORMASTER_TOKEN={harbormaster_token}"], scene)
+}
+
+pub fn with_token(name: Str, token: Str) -> TestClient {
+  as_user(name).with_header("authorization", "Bearer {token}")
+}
+
+pub fn harbormaster() -> TestClient { with_token("harbormaster", harbormaster_token) }
+
+pub data User { id: Text, client: TestClient }
+
+pub fn register(name: Str, role: Str) -> User {
+  reply = harbormaster().post("/people", json.object().put("name", name).put("role", role).finish())
+  expect reply.status() == 201
+  User { id: reply.text_at("id"), client: as_user(name).with_login(reply) }
+}
+
+// The status and the code of a refusal, as in "409 night_taken".
+pub fn refusal(reply: Reply) -> Text { "{reply.status()} {reply.text_at("error")}" }
