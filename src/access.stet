@@ -23,3 +23,11 @@ pub fn State.token_owner(self, token_hash: Str) -> (Text, Role)? {
   (id, person) = try @people.find(it => it.token_hash, token_hash)
   (id, person.role)
 }
+
+pub fn State.people_page(
+  self,
+  _staff: http.Staff<Text>,
+  paging: Paging,
+) -> store.Page<(Text, Person)> {
+  @people.all().page<(Text, Person)>(paging.cursor, paging.limit, (id, person) => (id, person))
+}

@@ -10,3 +10,11 @@ pub fn State.register(edit self, edit tx: Tx, take person: Person) -> Text {
   @people.insert(id, person)
   id
 }
+
+// Replaces a person's token, or withdraws it if `token_hash` is none. Their rows stay as they are.
+pub fn State.set_token(edit self, tx: Tx, id: Str, token_hash: Text?) -> Person {
+  writer_for(tx).require_role(:harbormaster)
+  person = Person { ..error.found(@people.get(id)), token_hash }
+  @people.put(id, person)
+  person
+}

@@ -4,8 +4,10 @@
 part access, changes, rules
 
 import error
+import server/http
 import server/saved_state { Tx }
 import server/store
+import ./paging { Paging }
 
 // `rank` is the number that the server library knows a role by. It gives 0 to a change that has no
 // caller, so no role has that.
@@ -21,12 +23,15 @@ pub type Name = Text
 // The harbormaster's token is a setting, so nobody is registered with that role.
 pub type RegisteredRole = Role where it != :harbormaster, "must be visitor or holder"
 
-pub data Person { name: Name, role: RegisteredRole, token_hash: Text }
+// `token_hash` is none once their token has been withdrawn.
+pub data Person { name: Name, role: RegisteredRole, token_hash: Text? }
 
 data PersonIndexes { token_hash: store.Index<Text> }
 
 PersonIndexes is store.Indexes<Text, Person> {
-  fn add_keys(edit self, _id: Text, person: Person) { @token_hash.add_unique(person.token_hash) }
+  fn add_keys(edit self, _id: Text, person: Person) {
+    if person.token_hash is some(hash) { @token_hash.add_unique(hash) }
+  }
 }
 
 pub type State { people: store.Table<Text, Person, store.InMemory, PersonIndexes> = store.Table() }

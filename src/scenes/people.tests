@@ -1,4 +1,4 @@
-import server/scenarios { anonymous, count_writes_containing, kill, start }
+import server/scenarios { anonymous, as_user, count_writes_containing, kill, start }
 import ./helpers { harbormaster, register, with_server, with_token }
 
 const new_visitor = `{"name":"Vera","role":"visitor"}`
@@ -31,5 +31,32 @@ test "a token outlasts a crash, though it's never written to disk" with scenario
     start([])
     expect with_token("vera", token).post("/people", new_visitor).status() == 403
     expect count_writes_containing(token) == 0
+  })
+}
+
+test "a token stops working once it's replaced or withdrawn" with scenarios {
+  with_server(() => {
+    vic = register("vic", "visitor")
+    replaced = as_user("vic").with_login(harbormaster().post("/people/{vic.id}/token", ""))
+
+    // Someone who is signed in gets 403 here, and a stranger gets 401.
+    expect vic.client.get("/people").status() == 401
+    expect replaced.get("/people").status() == 403
+
+    expect harbormaster().delete("/people/{vic.id}/token").status() == 204
+    expect replaced.get("/people").status() == 401
+    expect harbormaster().get("/people").json_at("items.0.has_token") == "false"
+    expect harbormaster().post("/people/nobody/token", "").status() == 404
+  })
+}
+
+test "people are listed in pages, in the order that they were registered" with scenarios {
+  with_server(() => {
+    for name in ["cy", "al", "bo"] { _ = register(name, "holder") }
+    first = harbormaster().get("/people?limit=2")
+    expect first.text_at("items.0.name") == "cy" and first.text_at("items.1.name") == "al"
+
+    last = harbormaster().get("/people?limit=2&cursor={first.text_at("next")}")
+    expect last.text_at("items.0.name") == "bo" and last.json_at("next") == "null"
   })
 }
