@@ -5,6 +5,12 @@ part of state
 // Only this module can make one, so a route can't ask as someone else.
 pub check Viewer { id: Text, rank: Int }
 
+pub fn viewer_for(caller: http.SignedIn<Text>) -> Viewer {
+  claim result.id == caller.id and result.rank == caller.role
+
+  Viewer { id: caller.id, rank: caller.role }
+}
+
 // Who a change is for. This comes from `tx` and not from the route, since the rules go by `tx`.
 fn writer_for(tx: Tx) -> Viewer { Viewer { id: tx.user_id, rank: tx.role } }
 
@@ -29,5 +35,23 @@ pub fn State.people_page(
   _staff: http.Staff<Text>,
   paging: Paging,
 ) -> store.Page<(Text, Person)> {
-  @people.all().page<(Text, Person)>(paging.cursor, paging.limit, (id, person) => (id, person))
+  paging.page_of(@people.all())
+}
+
+// ## Berths
+
+fn Viewer.may_see_berth(self, berth: Berth) -> Bool {
+  @has_role(:harbormaster) or berth.holder == @id
+}
+
+// Someone else's berth gets 404, as if it didn't exist.
+pub fn State.berth(self, viewer: Viewer, name: BerthName) -> Berth {
+  berth = error.found(@berths.get(name))
+  if not viewer.may_see_berth(berth) { fail error.not_found() }
+  berth
+}
+
+pub fn State.berths_page(self, viewer: Viewer, paging: Paging) -> store.Page<(BerthName, Berth)> {
+  if viewer.has_role(:harbormaster) { return paging.page_of(@berths.all()) }
+  paging.page_of(@berths.all_with_key(it => it.holder, viewer.id))
 }

@@ -18,3 +18,21 @@ pub fn State.set_token(edit self, tx: Tx, id: Str, token_hash: Text?) -> Person 
   @people.put(id, person)
   person
 }
+
+// ## Berths
+
+pub fn State.add_berth(edit self, tx: Tx, name: BerthName, take berth: Berth) {
+  writer_for(tx).require_role(:harbormaster)
+  @require_holder(berth.holder)
+  if @berths.has(name) {
+    fail error.conflict("A berth already has that name.", code: "name_taken")
+  }
+
+  @berths.insert(name, berth)
+}
+
+fn State.require_holder(self, id: Str) {
+  if @people.get(id)?.role != :holder {
+    fail error.bad_request("No holder has that id.", code: "unknown_holder")
+  }
+}

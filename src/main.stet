@@ -12,11 +12,13 @@ import server/auth
 import server/config
 import server/http
 import server/saved_state
+import ./berths
 import ./people
 import ./state { database, Role }
 
 fn add_routes(edit router: http.Router<Text>) {
   people.add_routes(edit router)
+  berths.add_routes(edit router)
   router.health("/healthz", () => true)
 }
 
@@ -53,7 +55,7 @@ fn main() {
   http_config = http.Config {
     max_body: 65_536,
     staff_role: Role.harbormaster.rank,
-    logged_params: ["id"],
+    logged_params: ["id", "name"],
   }
 
   // Check the settings first, since opening the data may upgrade it, and that can't be undone.

@@ -4,7 +4,7 @@ part of state
 
 pub State is saved_state.Stored {
   fn rules(before: State, after: State, edit tx: Tx) {
-    State { people } = after  // A new table won't compile until it's listed here.
+    State { people, berths } = after  // A new table won't compile until it's listed here.
     is_harbormaster = tx.role == Role.harbormaster.rank
 
     kept_people = tx.keeps_rule(
@@ -12,6 +12,12 @@ pub State is saved_state.Stored {
       people.all_changes(before.people, (_, _, _) => is_harbormaster),
     )
     proved require kept_people
+
+    kept_berths = tx.keeps_rule(
+      "only the harbormaster adds or changes a berth",
+      berths.all_changes(before.berths, (_, _, _) => is_harbormaster),
+    )
+    proved require kept_berths
   }
 
   // A token may be withdrawn while a request that used it waits for its turn.

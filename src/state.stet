@@ -7,6 +7,7 @@ import error
 import server/http
 import server/saved_state { Tx }
 import server/store
+import ./fit { Space }
 import ./paging { Paging }
 
 // `rank` is the number that the server library knows a role by. It gives 0 to a change that has no
@@ -34,7 +35,25 @@ PersonIndexes is store.Indexes<Text, Person> {
   }
 }
 
-pub type State { people: store.Table<Text, Person, store.InMemory, PersonIndexes> = store.Table() }
+// What's painted on the pontoon, such as B12. There are no small letters, so that one berth can't
+// be entered as both B12 and b12, and then be booked under each.
+pub type BerthName = Text
+  where 1 <= it.size <= 32 and it.bytes.all(byte => byte is 'A'..='Z' | '0'..='9' | '-'),
+    "must be 1 to 32 capital letters, digits or hyphens"
+
+// `holder` is a person's id.
+pub data Berth { holder: Text, space: Space }
+
+data BerthIndexes { holder: store.Index<Text> }
+
+BerthIndexes is store.Indexes<BerthName, Berth> {
+  fn add_keys(edit self, _name: BerthName, berth: Berth) { @holder.add(berth.holder) }
+}
+
+pub type State {
+  people: store.Table<Text, Person, store.InMemory, PersonIndexes> = store.Table(),
+  berths: store.Table<BerthName, Berth, store.InMemory, BerthIndexes> = store.Table(),
+}
 
 pub State is store.Tables
 

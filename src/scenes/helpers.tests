@@ -23,5 +23,23 @@ pub fn register(name: Str, role: Str) -> User {
   User { id: reply.text_at("id"), client: as_user(name).with_login(reply) }
 }
 
+// A berth of 12 by 4 meters, with 2.5 meters of water.
+pub fn berth_json(name: Str, holder: User) -> Text {
+  sized_berth_json(name, holder, "12", "4", "2.5")
+}
+
+pub fn sized_berth_json(name: Str, holder: User, length: Str, width: Str, depth: Str) -> Text {
+  """
+    \{"name":"{name}","holder":"{holder.id}","length_m":{length},"width_m":{width},"depth_m":{depth}}
+    """
+}
+
+// Registers a holder, and gives them a berth of the usual size.
+pub fn holder_of(berth: Str, name: Str = "hal") -> User {
+  holder = register(name, "holder")
+  expect harbormaster().post("/berths", berth_json(berth, holder)).status() == 201
+  holder
+}
+
 // The status and the code of a refusal, as in "409 night_taken".
 pub fn refusal(reply: Reply) -> Text { "{reply.status()} {reply.text_at("error")}" }

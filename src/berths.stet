@@ -1,0 +1,45 @@
+// The routes for the harbormaster's register of berths.
+import json { Json }
+import server/http { Created, Reply, Request, Response, SignedIn, Staff }
+import server/verbs { Verbs }
+import ./fit { Meters, Space }
+import ./paging { Listing, Paging }
+import ./state { Berth, BerthName, database, viewer_for }
+
+pub fn add_routes(edit router: http.Router<Text>) {
+  router.write("POST /berths", add)
+  router.read("GET /berths", list)
+  router.read("GET /berths/:name", show)
+}
+
+// A berth as it's sent and shown.
+data BerthJson is Json {
+  name: BerthName,
+  holder: Text,
+  length_m: Meters,
+  width_m: Meters,
+  depth_m: Meters,
+}
+
+fn view(name: BerthName, berth: Berth) -> BerthJson {
+  Space { length, width, depth } = berth.space
+  BerthJson { name, holder: berth.holder, length_m: length, width_m: width, depth_m: depth }
+}
+
+fn add(caller: Staff<Text>, request: Request, new: BerthJson) -> Response {
+  space = Space { length: new.length_m, width: new.width_m, depth: new.depth_m }
+  berth = Berth { holder: new.holder, space }
+  database.write(request, caller, (state, tx) => {
+    state.add_berth(tx, new.name, berth)
+    Created(view(new.name, berth)).respond()
+  })
+}
+
+fn list(caller: SignedIn<Text>, request: Request, paging: Paging) -> Listing<BerthJson> {
+  page = database.read(request, state => state.berths_page(viewer_for(caller), paging))
+  Listing { items: page.items.map(((name, berth)) => view(name, berth)), next: page.next }
+}
+
+fn show(caller: SignedIn<Text>, request: Request, name: BerthName) -> BerthJson {
+  view(name, database.read(request, state => state.berth(viewer_for(caller), name)))
+}
