@@ -1,6 +1,18 @@
 // Each change that can be made to the State. One that's refused fails with the error to send.
 part of state
 
+// ## The marina
+
+pub fn State.set_time_zone(edit self, tx: Tx, name: Str) {
+  writer_for(tx).require_role(:harbormaster)
+  error.check(
+    calendar.is_time_zone(name),
+    "Name a time zone such as Europe/Athens.",
+    code: "unknown_time_zone",
+  )
+  @time_zone = name
+}
+
 // ## People
 
 // Returns the new person's id.

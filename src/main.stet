@@ -13,10 +13,12 @@ import server/config
 import server/http
 import server/saved_state
 import ./berths
+import ./marina
 import ./people
 import ./state { database, Role }
 
 fn add_routes(edit router: http.Router<Text>) {
+  marina.add_routes(edit router)
   people.add_routes(edit router)
   berths.add_routes(edit router)
   router.health("/healthz", () => true)

@@ -4,8 +4,15 @@ part of state
 
 pub State is saved_state.Stored {
   fn rules(before: State, after: State, edit tx: Tx) {
-    State { people, berths } = after  // A new table won't compile until it's listed here.
+    // A new table won't compile until it's listed here.
+    State { time_zone, people, berths } = after
     is_harbormaster = tx.role == Role.harbormaster.rank
+
+    kept_time_zone = tx.keeps_rule(
+      "only the harbormaster sets the time zone",
+      is_harbormaster or time_zone == before.time_zone,
+    )
+    proved require kept_time_zone
 
     kept_people = tx.keeps_rule(
       "only the harbormaster registers people and issues tokens",

@@ -7,6 +7,7 @@ import error
 import server/http
 import server/saved_state { Tx }
 import server/store
+import ./calendar { Day }
 import ./fit { Space }
 import ./paging { Paging }
 
@@ -51,6 +52,7 @@ BerthIndexes is store.Indexes<BerthName, Berth> {
 }
 
 pub type State {
+  pub readonly time_zone: Text = "UTC",
   people: store.Table<Text, Person, store.InMemory, PersonIndexes> = store.Table(),
   berths: store.Table<BerthName, Berth, store.InMemory, BerthIndexes> = store.Table(),
 }
@@ -58,3 +60,6 @@ pub type State {
 pub State is store.Tables
 
 pub const database = saved_state.Database<State>.new()
+
+// The date at the marina. Nights before it are past, and can't be changed.
+pub fn State.today(self, now: Moment) -> Day { calendar.day_at(now, @time_zone) }
