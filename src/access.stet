@@ -55,3 +55,24 @@ pub fn State.berths_page(self, viewer: Viewer, paging: Paging) -> store.Page<(Be
   if viewer.has_role(:harbormaster) { return paging.page_of(@berths.all()) }
   paging.page_of(@berths.all_with_key(it => it.holder, viewer.id))
 }
+
+// ## Nights
+
+// The harbormaster sees every berth, but its nights are for its holder to give.
+fn State.require_own_berth(self, viewer: Viewer, name: BerthName) {
+  if @berth(viewer, name).holder != viewer.id {
+    fail error.forbidden("Only the berth's holder may do this.", code: "wrong_role")
+  }
+}
+
+// The berth's released nights, from `first` on.
+pub fn State.nights_page(
+  self,
+  viewer: Viewer,
+  name: BerthName,
+  first: Day,
+  paging: Paging,
+) -> store.Page<((BerthName, Day), Night)> {
+  _ = @berth(viewer, name)
+  paging.page_of(@nights.all().under(name).from((name, first)))
+}

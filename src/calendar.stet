@@ -1,4 +1,5 @@
-// Days at the marina.
+// Days and nights at the marina. A night goes by the day on which it begins.
+import error
 import time
 import tzdata
 
@@ -13,4 +14,37 @@ pub fn is_time_zone(name: Str) -> Bool { tzdata.load(name) is not none }
 pub fn day_at(now: Moment, time_zone: Str) -> Day {
   zone = tzdata.load(time_zone) else panic("a time zone is checked before it's saved")
   zone.to_local(now).date.day_number()
+}
+
+// A run of nights. `until` is the morning after the last one, so another period may start that day
+// without sharing a night.
+pub data Period { from: Day, until: Day } where from < until
+
+pub fn Period.between(from: time.Date, until: time.Date) -> Period {
+  claim succeeds == (from.day_number() < until.day_number())
+  claim if succeeds {
+    result.from == from.day_number() and result.until == until.day_number()
+  }
+
+  if from.day_number() >= until.day_number() {
+    fail error.bad_request("The second date must be after the first.", code: "no_nights")
+  }
+
+  Period { from: from.day_number(), until: until.day_number() }
+}
+
+// Three years. Each released night is a stored row, so this limits what one holder can store.
+const max_days_ahead = 1096
+
+// Fails unless these nights can still be released, booked or taken back.
+pub fn Period.require_open(self, today: Day) {
+  claim succeeds == (today <= @from and @until <= today + 1096)
+
+  if @from < today {
+    fail error.bad_request("The first night has passed.", code: "in_the_past")
+  }
+
+  if @until > today + max_days_ahead {
+    fail error.bad_request("The last night is over three years away.", code: "too_far_ahead")
+  }
 }

@@ -48,3 +48,28 @@ fn State.require_holder(self, id: Str) {
     fail error.bad_request("No holder has that id.", code: "unknown_holder")
   }
 }
+
+// ## Nights
+
+// Nights that are already released stay as they are, whether they're free or booked.
+pub fn State.release(edit self, tx: Tx, name: BerthName, period: Period) {
+  claim if succeeds {
+    is_released((old self).nights, @nights, name, period.from, period.until)
+  }
+
+  @require_own_berth(writer_for(tx), name)
+  period.require_open(@today(tx.now))
+  for day in period.from..period.until {
+    invariant is_released((old self).nights, @nights, name, period.from, day)
+
+    if not @nights.has((name, day)) { @nights.insert((name, day), :free) }
+  }
+}
+
+// These nights of this berth are free if they weren't released before, and no other has changed.
+spec fn is_released(before: Nights, after: Nights, name: BerthName, from: Int, until: Int) -> Bool {
+  every key: (BerthName, Day) {
+    is_new = key.0 == name and from <= key.1 < until and before.row(key) is none
+    after.row(key) == if is_new { some(:free) } else { before.row(key) }
+  }
+}

@@ -14,6 +14,7 @@ import server/http
 import server/saved_state
 import ./berths
 import ./marina
+import ./nights
 import ./people
 import ./state { database, Role }
 
@@ -21,6 +22,7 @@ fn add_routes(edit router: http.Router<Text>) {
   marina.add_routes(edit router)
   people.add_routes(edit router)
   berths.add_routes(edit router)
+  nights.add_routes(edit router)
   router.health("/healthz", () => true)
 }
 

@@ -5,7 +5,7 @@ part of state
 pub State is saved_state.Stored {
   fn rules(before: State, after: State, edit tx: Tx) {
     // A new table won't compile until it's listed here.
-    State { time_zone, people, berths } = after
+    State { time_zone, people, berths, nights } = after
     is_harbormaster = tx.role == Role.harbormaster.rank
 
     kept_time_zone = tx.keeps_rule(
@@ -25,6 +25,13 @@ pub State is saved_state.Stored {
       berths.all_changes(before.berths, (_, _, _) => is_harbormaster),
     )
     proved require kept_berths
+
+    released_by_holder = nights.all_changes(before.nights, ((name, _), old_night, _) => {
+      old_night is not none or before.berths.get(name)?.holder == tx.user_id
+    })
+
+    kept_releases = tx.keeps_rule("only a berth's holder releases its nights", released_by_holder)
+    proved require kept_releases
   }
 
   // A token may be withdrawn while a request that used it waits for its turn.

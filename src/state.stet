@@ -7,7 +7,7 @@ import error
 import server/http
 import server/saved_state { Tx }
 import server/store
-import ./calendar { Day }
+import ./calendar { Day, Period }
 import ./fit { Space }
 import ./paging { Paging }
 
@@ -51,10 +51,17 @@ BerthIndexes is store.Indexes<BerthName, Berth> {
   fn add_keys(edit self, _name: BerthName, berth: Berth) { @holder.add(berth.holder) }
 }
 
+// A night that a holder has released. One that they haven't has no row. A booked night names its
+// stay, and has room for only one.
+pub type Night = free | booked(Text)
+
+type Nights = store.Table<(BerthName, Day), Night>
+
 pub type State {
   pub readonly time_zone: Text = "UTC",
   people: store.Table<Text, Person, store.InMemory, PersonIndexes> = store.Table(),
   berths: store.Table<BerthName, Berth, store.InMemory, BerthIndexes> = store.Table(),
+  nights: Nights = store.Table(),
 }
 
 pub State is store.Tables

@@ -1,5 +1,6 @@
 // Helpers for the tests that run the whole server, on a simulated network, disk and clock.
 import json
+import time
 import server/scenarios { Reply, TestClient, as_user }
 import /src/main
 
@@ -39,6 +40,32 @@ pub fn holder_of(berth: Str, name: Str = "hal") -> User {
   holder = register(name, "holder")
   expect harbormaster().post("/berths", berth_json(berth, holder)).status() == 201
   holder
+}
+
+// A scene starts on 2027-03-01, so `march(1)` is tonight. Days past 31 run on into April.
+pub fn march(day: Int) -> time.Date {
+  time.Date.of(2027, 3, 1)?.plus_days(day - 1) else panic("that's a date")
+}
+
+fn dates_json(from: Int, until: Int) -> Text {
+  json.object().put("from", march(from)).put("until", march(until)).finish()
+}
+
+pub fn User.release(self, berth: Str, from: Int, until: Int) -> Reply {
+  @client.post("/berths/{berth}/release", dates_json(from, until))
+}
+
+// A berth's nights from March 1, with "." if one isn't released, "o" if it's free and "X" if it's
+// booked. It ends with the last one that's released.
+pub fn chart(berth: Str) -> Text {
+  reply = harbormaster().get("/berths/{berth}/nights?from={march(1)}")
+  var marks = ""
+  for at in 0..reply.int_at("items.size") {
+    while reply.text_at("items.{at}.date") > "{march(marks.size + 1)}" { marks.add(".") }
+    marks.add(if reply.text_at("items.{at}.status") == "free" { "o" } else { "X" })
+  }
+
+  marks
 }
 
 // The status and the code of a refusal, as in "409 night_taken".

@@ -1,0 +1,59 @@
+// The routes by which a holder releases their berth's nights.
+import json { Json }
+import time
+import server/http { Request, Response, SignedIn }
+import server/verbs { Verbs }
+import ./calendar { date_of, Period }
+import ./paging { Listing, Paging }
+import ./state { BerthName, database, Night, viewer_for }
+
+pub fn add_routes(edit router: http.Router<Text>) {
+  router.write("POST /berths/:name/release", release)
+  router.read("GET /berths/:name/nights", list)
+}
+
+// `until` is the day that the holder is back, so its night isn't included.
+data Dates is Json { from: time.Date, until: time.Date }
+
+fn release(caller: SignedIn<Text>, request: Request, name: BerthName, dates: Dates) -> Response {
+  period = Period.between(dates.from, dates.until)
+  database.write(request, caller, (state, tx) => {
+    state.release(tx, name, period)
+    http.empty(204)
+  })
+}
+
+type NightStatus = free | booked
+
+data NightView is Json { date: time.Date, status: NightStatus }
+
+fn status_of(night: Night) -> NightStatus {
+  match night {
+    :free => :free
+    :booked(_) => :booked
+  }
+}
+
+// The list starts from today unless `from` is given.
+data Since is http.Query { from: time.Date? }
+
+fn list(
+  caller: SignedIn<Text>,
+  request: Request,
+  name: BerthName,
+  since: Since,
+  paging: Paging,
+) -> Listing<NightView> {
+  now = Clock.now()
+  page = database.read(request, state => {
+    first = since.from?.day_number() else state.today(now)
+    state.nights_page(viewer_for(caller), name, first, paging)
+  })
+
+  items = page.items.map((((_, day), night)) => NightView {
+    date: date_of(day),
+    status: status_of(night),
+  })
+
+  Listing { items, next: page.next }
+}
