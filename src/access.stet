@@ -76,3 +76,18 @@ pub fn State.nights_page(
   _ = @berth(viewer, name)
   paging.page_of(@nights.all().under(name).from((name, first)))
 }
+
+// The berths that the boat could book for the whole period, in the order of their names.
+pub fn State.vacancies(
+  self,
+  viewer: Viewer,
+  boat: BoatSize,
+  period: Period,
+  now: Moment,
+) -> List<(BerthName, Berth)> {
+  if not viewer.has_role(:harbormaster) { viewer.require_role(:visitor) }
+  period.require_open(@today(now))
+  @berths.all().to_list().filter(((name, berth)) => {
+    fit.misfit(boat, berth.space) is none and @is_free(name, period)
+  })
+}

@@ -17,12 +17,14 @@ import ./marina
 import ./nights
 import ./people
 import ./state { database, Role }
+import ./vacancies
 
 fn add_routes(edit router: http.Router<Text>) {
   marina.add_routes(edit router)
   people.add_routes(edit router)
   berths.add_routes(edit router)
   nights.add_routes(edit router)
+  vacancies.add_routes(edit router)
   router.health("/healthz", () => true)
 }
 

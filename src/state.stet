@@ -8,7 +8,7 @@ import server/http
 import server/saved_state { Tx }
 import server/store
 import ./calendar { Day, Period }
-import ./fit { Space }
+import ./fit { BoatSize, Space }
 import ./paging { Paging }
 
 // `rank` is the number that the server library knows a role by. It gives 0 to a change that has no
@@ -70,3 +70,14 @@ pub const database = saved_state.Database<State>.new()
 
 // The date at the marina. Nights before it are past, and can't be changed.
 pub fn State.today(self, now: Moment) -> Day { calendar.day_at(now, @time_zone) }
+
+// Whether every night of the period is released, and none is booked.
+fn State.is_free(self, name: BerthName, period: Period) -> Bool {
+  claim result == every day in period.from..period.until { @nights.row((name, day)) == some(:free) }
+
+  for day in period.from..period.until {
+    if @nights.get((name, day)) != some(:free) { return false }
+  }
+
+  true
+}

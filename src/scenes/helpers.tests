@@ -68,5 +68,18 @@ pub fn chart(berth: Str) -> Text {
   marks
 }
 
+// A boat's length, beam and draft.
+pub data Hull { length: Text = "10", beam: Text = "3.4", draft: Text = "1.8" }
+
+pub fn User.search(self, arrival: Int, departure: Int, hull: Hull = Hull {}) -> Reply {
+  dates = "arrival={march(arrival)}&departure={march(departure)}"
+  @client.get("/vacancies?{dates}&length_m={hull.length}&beam_m={hull.beam}&draft_m={hull.draft}")
+}
+
+// One field of each item in a list.
+pub fn column(reply: Reply, field: Str) -> List<Text> {
+  List.filled_by(reply.int_at("items.size"), at => reply.text_at("items.{at}.{field}"))
+}
+
 // The status and the code of a refusal, as in "409 night_taken".
 pub fn refusal(reply: Reply) -> Text { "{reply.status()} {reply.text_at("error")}" }

@@ -1,0 +1,64 @@
+import server/scenarios
+import ./helpers {
+  column, harbormaster, holder_of, Hull, refusal, register, sized_berth_json, with_server,
+}
+
+test "a berth is offered only if every night is released" with scenarios {
+  with_server(() => {
+    (hal, vic) = (holder_of("A1"), register("vic", "visitor"))
+    _ = hal.release("A1", 3, 6)
+    _ = hal.release("A1", 7, 9)
+    expect vic.search(3, 6).body
+      == `{"items":[{"berth":"A1","length_m":12.00,"width_m":4.00,"depth_m":2.50}]}`
+    for (arrival, departure) in [(2, 6), (3, 7), (5, 8)] {
+      expect column(vic.search(arrival, departure), "berth") == []
+    }
+  })
+}
+
+test "a boat needs its clearance in each dimension, to the centimeter" with scenarios {
+  with_server(() => {
+    _ = holder_of("A1").release("A1", 3, 6)
+    vic = register("vic", "visitor")
+    largest = Hull { length: "11.5", beam: "3.6", draft: "2.2" }
+    expect column(vic.search(3, 6, largest), "berth") == ["A1"]
+    for hull in [
+      Hull { ..largest, length: "11.51" },
+      Hull { ..largest, beam: "3.61" },
+      Hull { ..largest, draft: "2.21" },
+    ] {
+      expect column(vic.search(3, 6, hull), "berth") == []
+    }
+  })
+}
+
+test "the shortest berth comes first, then the narrowest, the shallowest and the first by name"
+    with scenarios {
+  with_server(() => {
+    hal = register("hal", "holder")
+    berths = [
+      ("A", "15", "4", "2.5"),
+      ("B", "12", "5", "2.5"),
+      ("C", "12", "4", "3"),
+      ("E", "12", "4", "2.5"),
+      ("D", "12", "4", "2.5"),
+    ]
+    for (name, length, width, depth) in berths {
+      _ = harbormaster().post("/berths", sized_berth_json(name, hal, length, width, depth))
+      _ = hal.release(name, 3, 6)
+    }
+
+    expect column(register("vic", "visitor").search(3, 6), "berth") == ["D", "E", "C", "B", "A"]
+  })
+}
+
+test "a search is refused if it could never be booked, or comes from a holder" with scenarios {
+  with_server(() => {
+    vic = register("vic", "visitor")
+    expect refusal(vic.search(3, 3)) == "400 no_nights"
+    expect refusal(vic.search(0, 3)) == "400 in_the_past"
+    expect vic.search(3, 6, Hull { draft: "0" }).status() == 400
+    expect vic.search(3, 6, Hull { draft: "2.204" }).status() == 400
+    expect refusal(holder_of("A1").search(3, 6)) == "403 wrong_role"
+  })
+}
