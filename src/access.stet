@@ -91,3 +91,40 @@ pub fn State.vacancies(
     fit.misfit(boat, berth.space) is none and @is_free(name, period)
   })
 }
+
+// ## Stays
+
+fn Viewer.may_see_stay(self, stay: Stay) -> Bool { @has_role(:harbormaster) or stay.visitor == @id }
+
+// Someone else's stay gets 404, as if it didn't exist.
+pub fn State.stay(self, viewer: Viewer, id: Str) -> Stay {
+  claim if succeeds {
+    result.visitor == viewer.id or viewer.rank == Role.harbormaster.rank
+  }
+
+  stay = error.found(@stays.get(id))
+  if not viewer.may_see_stay(stay) { fail error.not_found() }
+  stay
+}
+
+// The latest booking comes first. If `berth` is given, the stays in other berths are left out.
+pub fn State.stays_page(
+  self,
+  viewer: Viewer,
+  berth: BerthName?,
+  paging: Paging,
+) -> store.Page<(Text, Stay)> {
+  claim if succeeds and viewer.rank != Role.harbormaster.rank {
+    every item in result.items { item.1.visitor == viewer.id }
+  }
+
+  if not viewer.has_role(:harbormaster) {
+    own = @stays.all_with_key(it => it.visitor, viewer.id).reversed()
+    return own.page<(Text, Stay)>(paging.cursor, paging.limit, (id, stay) => {
+      if berth is none or berth == stay.berth { (id, stay) } else { none }
+    })
+  }
+
+  name = berth else return paging.page_of(@stays.all().reversed())
+  paging.page_of(@stays.all_with_key(it => it.berth, name).reversed())
+}

@@ -33,6 +33,8 @@ pub fn Period.between(from: time.Date, until: time.Date) -> Period {
   Period { from: from.day_number(), until: until.day_number() }
 }
 
+pub fn Period.has(self, night: Day) -> Bool { @from <= night < @until }
+
 // Three years. Each released night is a stored row, so this limits what one holder can store.
 const max_days_ahead = 1096
 

@@ -73,3 +73,69 @@ spec fn is_released(before: Nights, after: Nights, name: BerthName, from: Int, u
     after.row(key) == if is_new { some(:free) } else { before.row(key) }
   }
 }
+
+// ## Stays
+
+// Returns the new stay and its id.
+pub fn State.book(
+  edit self,
+  edit tx: Tx,
+  name: BerthName,
+  boat: Boat,
+  period: Period,
+) -> (Text, Stay) {
+  writer_for(tx).require_role(:visitor)
+  @require_bookable(name, boat.size, period, @today(tx.now))
+  id = tx.new_id()
+  stay = Stay { visitor: tx.user_id, berth: name, boat, period }
+  @stays.insert(id, stay)
+  set_nights(edit @nights, name, period, :booked(id))
+  (id, stay)
+}
+
+fn State.require_bookable(self, name: BerthName, boat: BoatSize, period: Period, today: Day) {
+  // The rules would all hold if every booking were refused, so this says exactly when one is.
+  claim succeeds
+    == (today <= period.from
+      and period.until <= today + 1096
+      and @berths.row(name) is some(wanted)
+      and fit.fits(boat, wanted.space)
+      and every day in period.from..period.until { @nights.row((name, day)) == some(:free) })
+
+  period.require_open(today)
+  berth = error.found(@berths.get(name))
+  if fit.misfit(boat, berth.space) is some(dimension) {
+    fail error.conflict("The boat's {dimension} is too great for this berth.", code: "does_not_fit")
+  }
+
+  // A night that's booked gets the same answer as one that isn't released, since other people's
+  // stays are private.
+  if not @is_free(name, period) {
+    fail error.conflict("The berth isn't free on all of those nights.", code: "not_free")
+  }
+}
+
+fn set_nights(edit nights: Nights, name: BerthName, period: Period, night: Night) {
+  claim is_set(old nights, nights, name, period.from, period.until, night)
+
+  for day in period.from..period.until {
+    invariant is_set(old nights, nights, name, period.from, day, night)
+
+    nights.put((name, day), night)
+  }
+}
+
+// These nights of this berth are now `night`, and no other has changed.
+spec fn is_set(
+  before: Nights,
+  after: Nights,
+  name: BerthName,
+  from: Int,
+  until: Int,
+  night: Night,
+) -> Bool {
+  every key: (BerthName, Day) {
+    after.row(key)
+      == if key.0 == name and from <= key.1 < until { some(night) } else { before.row(key) }
+  }
+}

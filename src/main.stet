@@ -17,6 +17,7 @@ import ./marina
 import ./nights
 import ./people
 import ./state { database, Role }
+import ./stays
 import ./vacancies
 
 fn add_routes(edit router: http.Router<Text>) {
@@ -25,6 +26,7 @@ fn add_routes(edit router: http.Router<Text>) {
   berths.add_routes(edit router)
   nights.add_routes(edit router)
   vacancies.add_routes(edit router)
+  stays.add_routes(edit router)
   router.health("/healthz", () => true)
 }
 

@@ -5,7 +5,7 @@ part of state
 pub State is saved_state.Stored {
   fn rules(before: State, after: State, edit tx: Tx) {
     // A new table won't compile until it's listed here.
-    State { time_zone, people, berths, nights } = after
+    State { time_zone, people, berths, nights, stays } = after
     is_harbormaster = tx.role == Role.harbormaster.rank
 
     kept_time_zone = tx.keeps_rule(
@@ -32,6 +32,60 @@ pub State is saved_state.Stored {
 
     kept_releases = tx.keeps_rule("only a berth's holder releases its nights", released_by_holder)
     proved require kept_releases
+
+    booked_by_visitor = stays.all_new_values(
+      before.stays,
+      stay => stay.visitor,
+      id => { id == tx.user_id and tx.role == Role.visitor.rank },
+    )
+    kept_own_bookings = tx.keeps_rule("a visitor books only for themselves", booked_by_visitor)
+    proved require kept_own_bookings
+
+    new_boats_fit = stays.all_changes(before.stays, (_, old_stay, new_stay) => {
+      stay = new_stay else return true
+      old_stay is not none
+        or (berths.get(stay.berth) is some(berth)
+          and fit.misfit(stay.boat.size, berth.space) is none)
+    })
+
+    kept_fit = tx.keeps_rule("a boat is only confirmed in a berth that it fits", new_boats_fit)
+    proved require kept_fit
+
+    takes_free_nights = stays.all_changes(before.stays, (id, old_stay, new_stay) => {
+      stay = new_stay else return true
+      old_stay is not none
+        or (before.is_free(stay.berth, stay.period)
+          and after.is_all(stay.berth, stay.period, :booked(id)))
+    })
+
+    kept_free_nights =
+      tx.keeps_rule("a new stay takes nights that were released and free", takes_free_nights)
+    proved require kept_free_nights
+
+    nobody_is_evicted = nights.all_changes(before.nights, ((_, day), old_night, _) => {
+      some(:booked(id)) = old_night else return true
+      not (stays.get(id) is some(stay) and stay.holds(day))
+    })
+
+    kept_nights = tx.keeps_rule("a night stays booked while its stay holds it", nobody_is_evicted)
+    proved require kept_nights
+
+    kept_stays = tx.keeps_rule(
+      "a stay is never changed or removed",
+      stays.all_old_rows(before.stays, _ => false),
+    )
+    proved require kept_stays
+
+    // A request may break this one, and gets 409.
+    tx.guard_rule(
+      "a visitor has at most 10,000 stays",
+      stays.all_new_values(
+        before.stays,
+        stay => stay.visitor,
+        id => stays.count_by(it => it.visitor, id) <= 10_000,
+      ),
+      message: "You have made too many bookings.",
+    )
   }
 
   // A token may be withdrawn while a request that used it waits for its turn.

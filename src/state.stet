@@ -57,11 +57,29 @@ pub type Night = free | booked(Text)
 
 type Nights = store.Table<(BerthName, Day), Night>
 
+pub data Boat { name: Name, size: BoatSize }
+
+// `visitor` is a person's id.
+pub data Stay { visitor: Text, berth: BerthName, boat: Boat, period: Period }
+
+// Whether the stay has its berth on this night.
+fn Stay.holds(self, night: Day) -> Bool { @period.has(night) }
+
+data StayIndexes { visitor: store.Index<Text>, berth: store.Index<BerthName> }
+
+StayIndexes is store.Indexes<Text, Stay> {
+  fn add_keys(edit self, _id: Text, stay: Stay) {
+    @visitor.add(stay.visitor)
+    @berth.add(stay.berth)
+  }
+}
+
 pub type State {
   pub readonly time_zone: Text = "UTC",
   people: store.Table<Text, Person, store.InMemory, PersonIndexes> = store.Table(),
   berths: store.Table<BerthName, Berth, store.InMemory, BerthIndexes> = store.Table(),
   nights: Nights = store.Table(),
+  stays: store.Table<Text, Stay, store.InMemory, StayIndexes> = store.Table(),
 }
 
 pub State is store.Tables
@@ -71,13 +89,15 @@ pub const database = saved_state.Database<State>.new()
 // The date at the marina. Nights before it are past, and can't be changed.
 pub fn State.today(self, now: Moment) -> Day { calendar.day_at(now, @time_zone) }
 
-// Whether every night of the period is released, and none is booked.
-fn State.is_free(self, name: BerthName, period: Period) -> Bool {
-  claim result == every day in period.from..period.until { @nights.row((name, day)) == some(:free) }
+// Whether every night of the period is released, and is `night`.
+fn State.is_all(self, name: BerthName, period: Period, night: Night) -> Bool {
+  claim result == every day in period.from..period.until { @nights.row((name, day)) == some(night) }
 
   for day in period.from..period.until {
-    if @nights.get((name, day)) != some(:free) { return false }
+    if @nights.get((name, day)) != some(night) { return false }
   }
 
   true
 }
+
+fn State.is_free(self, name: BerthName, period: Period) -> Bool { @is_all(name, period, :free) }

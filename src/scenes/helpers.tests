@@ -76,6 +76,25 @@ pub fn User.search(self, arrival: Int, departure: Int, hull: Hull = Hull {}) -> 
   @client.get("/vacancies?{dates}&length_m={hull.length}&beam_m={hull.beam}&draft_m={hull.draft}")
 }
 
+pub fn booking_json(
+  berth: Str,
+  arrival: Int,
+  departure: Int,
+  hull: Hull = Hull {},
+  boat_name: Str = "Tern",
+) -> Text {
+  boat = """
+    \{"name":"{boat_name}","length_m":{hull.length},"beam_m":{hull.beam},"draft_m":{hull.draft}}
+    """
+  """
+    \{"berth":"{berth}","boat":{boat},"arrival":"{march(arrival)}","departure":"{march(departure)}"}
+    """
+}
+
+pub fn User.book(self, berth: Str, arrival: Int, departure: Int, hull: Hull = Hull {}) -> Reply {
+  @client.post("/stays", booking_json(berth, arrival, departure, hull))
+}
+
 // One field of each item in a list.
 pub fn column(reply: Reply, field: Str) -> List<Text> {
   List.filled_by(reply.int_at("items.size"), at => reply.text_at("items.{at}.{field}"))

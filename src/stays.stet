@@ -1,0 +1,68 @@
+// The routes by which a skipper books a berth, and sees what they've booked.
+import json { Json }
+import time
+import server/http { Created, Reply, Request, Response, SignedIn }
+import server/verbs { Verbs }
+import ./calendar { date_of, Period }
+import ./fit { BoatSize, Meters }
+import ./paging { Listing, Paging }
+import ./state { BerthName, Boat, database, Name, Stay, viewer_for }
+
+pub fn add_routes(edit router: http.Router<Text>) {
+  router.write("POST /stays", book)
+  router.read("GET /stays", list)
+  router.read("GET /stays/:id", show)
+}
+
+data BoatJson { name: Name, length_m: Meters, beam_m: Meters, draft_m: Meters }
+
+data StayView is Json {
+  id: Text,
+  visitor: Text,
+  berth: Text,
+  boat: BoatJson,
+  arrival: time.Date,
+  departure: time.Date,
+}
+
+fn view(id: Str, stay: Stay) -> StayView {
+  BoatSize { length, beam, draft } = stay.boat.size
+  StayView {
+    id,
+    visitor: stay.visitor,
+    berth: stay.berth,
+    boat: BoatJson { name: stay.boat.name, length_m: length, beam_m: beam, draft_m: draft },
+    arrival: date_of(stay.period.from),
+    departure: date_of(stay.period.until),
+  }
+}
+
+data Booking is Json { berth: BerthName, boat: BoatJson, arrival: time.Date, departure: time.Date }
+
+fn book(caller: SignedIn<Text>, request: Request, booking: Booking) -> Response {
+  period = Period.between(booking.arrival, booking.departure)
+  BoatJson { name, length_m, beam_m, draft_m } = booking.boat
+  boat = Boat { name, size: BoatSize { length: length_m, beam: beam_m, draft: draft_m } }
+  database.write(request, caller, (state, tx) => {
+    (id, stay) = state.book(edit tx, booking.berth, boat, period)
+    Created(view(id, stay)).respond()
+  })
+}
+
+// An empty `berth` is refused, so that a slip in a script doesn't list every berth's stays.
+data Filter { berth: BerthName? }
+Filter is http.Query { null_is_none = false }
+
+fn list(
+  caller: SignedIn<Text>,
+  request: Request,
+  filter: Filter,
+  paging: Paging,
+) -> Listing<StayView> {
+  page = database.read(request, state => state.stays_page(viewer_for(caller), filter.berth, paging))
+  Listing { items: page.items.map(((id, stay)) => view(id, stay)), next: page.next }
+}
+
+fn show(caller: SignedIn<Text>, request: Request, id: Str) -> StayView {
+  view(id, database.read(request, state => state.stay(viewer_for(caller), id)))
+}
