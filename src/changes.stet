@@ -74,6 +74,55 @@ spec fn is_released(before: Nights, after: Nights, name: BerthName, from: Int, u
   }
 }
 
+// Takes back all of the period's released nights, or none if any of them is booked.
+pub fn State.take_back(edit self, tx: Tx, name: BerthName, period: Period) {
+  claim if succeeds {
+    is_set((old self).nights, @nights, name, period.from, period.until, none)
+  }
+
+  @require_own_berth(writer_for(tx), name)
+  period.require_open(@today(tx.now))
+  @require_unbooked(name, period)
+  set_nights(edit @nights, name, period, none)
+}
+
+fn State.require_unbooked(self, name: BerthName, period: Period) {
+  // Only a booked night stops a holder from coming home.
+  claim succeeds
+    == every day in period.from..period.until { @nights.row((name, day)) is not some(:booked(_)) }
+
+  for day in period.from..period.until {
+    if @nights.get((name, day)) is some(:booked(_)) {
+      fail error.conflict("A visitor is confirmed for some of those nights.", code: "would_evict")
+    }
+  }
+}
+
+// With none for `night`, the period's nights are no longer released.
+fn set_nights(edit nights: Nights, name: BerthName, period: Period, night: Night?) {
+  claim is_set(old nights, nights, name, period.from, period.until, night)
+
+  for day in period.from..period.until {
+    invariant is_set(old nights, nights, name, period.from, day, night)
+
+    if night is some(row) { nights.put((name, day), row) } else { nights.remove((name, day)) }
+  }
+}
+
+// These nights of this berth are now `night`, and no other has changed.
+spec fn is_set(
+  before: Nights,
+  after: Nights,
+  name: BerthName,
+  from: Int,
+  until: Int,
+  night: Night?,
+) -> Bool {
+  every key: (BerthName, Day) {
+    after.row(key) == if key.0 == name and from <= key.1 < until { night } else { before.row(key) }
+  }
+}
+
 // ## Stays
 
 // Returns the new stay and its id.
@@ -112,30 +161,5 @@ fn State.require_bookable(self, name: BerthName, boat: BoatSize, period: Period,
   // stays are private.
   if not @is_free(name, period) {
     fail error.conflict("The berth isn't free on all of those nights.", code: "not_free")
-  }
-}
-
-fn set_nights(edit nights: Nights, name: BerthName, period: Period, night: Night) {
-  claim is_set(old nights, nights, name, period.from, period.until, night)
-
-  for day in period.from..period.until {
-    invariant is_set(old nights, nights, name, period.from, day, night)
-
-    nights.put((name, day), night)
-  }
-}
-
-// These nights of this berth are now `night`, and no other has changed.
-spec fn is_set(
-  before: Nights,
-  after: Nights,
-  name: BerthName,
-  from: Int,
-  until: Int,
-  night: Night,
-) -> Bool {
-  every key: (BerthName, Day) {
-    after.row(key)
-      == if key.0 == name and from <= key.1 < until { some(night) } else { before.row(key) }
   }
 }

@@ -1,4 +1,4 @@
-// The routes by which a holder releases their berth's nights.
+// The routes by which a holder releases their berth's nights, and takes them back.
 import json { Json }
 import time
 import server/http { Request, Response, SignedIn }
@@ -9,16 +9,25 @@ import ./state { BerthName, database, Night, viewer_for }
 
 pub fn add_routes(edit router: http.Router<Text>) {
   router.write("POST /berths/:name/release", release)
+  router.write("POST /berths/:name/take-back", take_back)
   router.read("GET /berths/:name/nights", list)
 }
 
-// `until` is the day that the holder is back, so its night isn't included.
+// The night of `from` is included, and that of `until` isn't.
 data Dates is Json { from: time.Date, until: time.Date }
 
 fn release(caller: SignedIn<Text>, request: Request, name: BerthName, dates: Dates) -> Response {
   period = Period.between(dates.from, dates.until)
   database.write(request, caller, (state, tx) => {
     state.release(tx, name, period)
+    http.empty(204)
+  })
+}
+
+fn take_back(caller: SignedIn<Text>, request: Request, name: BerthName, dates: Dates) -> Response {
+  period = Period.between(dates.from, dates.until)
+  database.write(request, caller, (state, tx) => {
+    state.take_back(tx, name, period)
     http.empty(204)
   })
 }

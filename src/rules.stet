@@ -33,6 +33,14 @@ pub State is saved_state.Stored {
     kept_releases = tx.keeps_rule("only a berth's holder releases its nights", released_by_holder)
     proved require kept_releases
 
+    taken_back_by_holder = nights.all_changes(before.nights, ((name, _), _, new_night) => {
+      new_night is not none or before.berths.get(name)?.holder == tx.user_id
+    })
+
+    kept_take_backs =
+      tx.keeps_rule("only a berth's holder takes back its nights", taken_back_by_holder)
+    proved require kept_take_backs
+
     booked_by_visitor = stays.all_new_values(
       before.stays,
       stay => stay.visitor,

@@ -55,6 +55,10 @@ pub fn User.release(self, berth: Str, from: Int, until: Int) -> Reply {
   @client.post("/berths/{berth}/release", dates_json(from, until))
 }
 
+pub fn User.take_back(self, berth: Str, from: Int, until: Int) -> Reply {
+  @client.post("/berths/{berth}/take-back", dates_json(from, until))
+}
+
 // A berth's nights from March 1, with "." if one isn't released, "o" if it's free and "X" if it's
 // booked. It ends with the last one that's released.
 pub fn chart(berth: Str) -> Text {
