@@ -163,3 +163,22 @@ fn State.require_bookable(self, name: BerthName, boat: BoatSize, period: Period,
     fail error.conflict("The berth isn't free on all of those nights.", code: "not_free")
   }
 }
+
+// Frees the stay's nights from tonight on, so it also serves a visitor who leaves early.
+pub fn State.cancel(edit self, tx: Tx, id: Str) -> Stay {
+  writer = writer_for(tx)
+  var stay = @stay(writer, id)
+  today = @today(tx.now)
+  if stay.cancellation is not none {
+    fail error.conflict("That stay is already canceled.", code: "already_canceled")
+  }
+
+  if stay.period.until <= today { fail error.conflict("That stay is over.", code: "stay_over") }
+
+  by: Role = if writer.has_role(:harbormaster) { :harbormaster } else { :visitor }
+  stay.cancellation = Cancellation { on: today, by }
+  @stays.put(id, stay)
+  nights_left = Period { from: max(stay.period.from, today), until: stay.period.until }
+  set_nights(edit @nights, stay.berth, nights_left, :free)
+  stay
+}

@@ -7,6 +7,7 @@ pub State is saved_state.Stored {
     // A new table won't compile until it's listed here.
     State { time_zone, people, berths, nights, stays } = after
     is_harbormaster = tx.role == Role.harbormaster.rank
+    today = before.today(tx.now)
 
     kept_time_zone = tx.keeps_rule(
       "only the harbormaster sets the time zone",
@@ -30,8 +31,7 @@ pub State is saved_state.Stored {
       old_night is not none or before.berths.get(name)?.holder == tx.user_id
     })
 
-    kept_releases = tx.keeps_rule("only a berth's holder releases its nights", released_by_holder)
-    proved require kept_releases
+    tx.guard_rule("only a berth's holder releases its nights", released_by_holder)
 
     taken_back_by_holder = nights.all_changes(before.nights, ((name, _), _, new_night) => {
       new_night is not none or before.berths.get(name)?.holder == tx.user_id
@@ -75,12 +75,19 @@ pub State is saved_state.Stored {
       not (stays.get(id) is some(stay) and stay.holds(day))
     })
 
-    kept_nights = tx.keeps_rule("a night stays booked while its stay holds it", nobody_is_evicted)
-    proved require kept_nights
+    tx.guard_rule("a night stays booked while its stay holds it", nobody_is_evicted)
+
+    only_canceled = stays.all_changes(before.stays, (_, old_stay, new_stay) => {
+      was = old_stay else return true
+      stay = new_stay else return false
+      (is_harbormaster or was.visitor == tx.user_id)
+        and stay.cancellation?.on == today
+        and Stay { ..stay, cancellation: none } == was
+    })
 
     kept_stays = tx.keeps_rule(
-      "a stay is never changed or removed",
-      stays.all_old_rows(before.stays, _ => false),
+      "a stay only changes when its visitor or the harbormaster cancels it",
+      only_canceled,
     )
     proved require kept_stays
 
@@ -94,6 +101,13 @@ pub State is saved_state.Stored {
       ),
       message: "You have made too many bookings.",
     )
+
+    // Canceling frees a stay's nights without reading them, so two rules rest on the stays and the
+    // nights agreeing. The tests that break rules on purpose skip these proofs.
+    if not tx.skips_proof {
+      proved require if before.is_valid() { after.is_valid() }
+      proved require if before.is_valid() { released_by_holder and nobody_is_evicted }
+    }
   }
 
   // A token may be withdrawn while a request that used it waits for its turn.

@@ -59,11 +59,21 @@ type Nights = store.Table<(BerthName, Day), Night>
 
 pub data Boat { name: Name, size: BoatSize }
 
-// `visitor` is a person's id.
-pub data Stay { visitor: Text, berth: BerthName, boat: Boat, period: Period }
+pub data Cancellation { on: Day, by: Role }
 
-// Whether the stay has its berth on this night.
-fn Stay.holds(self, night: Day) -> Bool { @period.has(night) }
+// `visitor` is a person's id, and `period` is what they booked, even once it's canceled.
+pub data Stay {
+  visitor: Text,
+  berth: BerthName,
+  boat: Boat,
+  period: Period,
+  cancellation: Cancellation? = none,
+}
+
+// Whether the stay has its berth on this night. Canceling doesn't give up the nights that are past.
+fn Stay.holds(self, night: Day) -> Bool {
+  @period.has(night) and not (@cancellation is some(cancellation) and cancellation.on <= night)
+}
 
 data StayIndexes { visitor: store.Index<Text>, berth: store.Index<BerthName> }
 
@@ -88,6 +98,31 @@ pub const database = saved_state.Database<State>.new()
 
 // The date at the marina. Nights before it are past, and can't be changed.
 pub fn State.today(self, now: Moment) -> Day { calendar.day_at(now, @time_zone) }
+
+// The stays and the nights agree: a night is booked for a stay exactly when that stay holds it.
+// rules.stet proves that every change keeps this true.
+spec fn State.is_valid(self) -> Bool {
+  every id: Text {
+    every key: (BerthName, Day) {
+      (@nights.row(key) == some(:booked(id)))
+        == (@stays.row(id) is some(stay) and stay.berth == key.0 and stay.holds(key.1))
+    }
+  }
+}
+
+pub proof fn new_state_is_valid() { claim State {}.is_valid() }
+
+pub proof fn no_night_is_shared(state: State, one_id: Text, other_id: Text, night: Day) {
+  require state.is_valid(), one_id != other_id
+  claim if state.stays.row(one_id) is some(one) and state.stays.row(other_id) is some(other) {
+    not (one.berth == other.berth and one.holds(night) and other.holds(night))
+  }
+
+  // The night's one row would have to name both stays.
+  prove if state.stays.row(one_id) is some(stay) and stay.holds(night) {
+    state.nights.row((stay.berth, night)) == some(:booked(one_id))
+  }
+}
 
 // Whether every night of the period is released, and is `night`.
 fn State.is_all(self, name: BerthName, period: Period, night: Night) -> Bool {

@@ -1,4 +1,4 @@
-// The routes by which a skipper books a berth, and sees what they've booked.
+// The routes by which a skipper books a berth, sees what they've booked, and cancels.
 import json { Json }
 import time
 import server/http { Created, Reply, Request, Response, SignedIn }
@@ -6,15 +6,24 @@ import server/verbs { Verbs }
 import ./calendar { date_of, Period }
 import ./fit { BoatSize, Meters }
 import ./paging { Listing, Paging }
-import ./state { BerthName, Boat, database, Name, Stay, viewer_for }
+import ./state { BerthName, Boat, database, Name, Role, Stay, viewer_for }
 
 pub fn add_routes(edit router: http.Router<Text>) {
   router.write("POST /stays", book)
   router.read("GET /stays", list)
   router.read("GET /stays/:id", show)
+  router.write("POST /stays/:id/cancel", cancel)
 }
 
 data BoatJson { name: Name, length_m: Meters, beam_m: Meters, draft_m: Meters }
+
+// A stay is cut short if it's canceled after its first night.
+type Status = confirmed | canceled | cut_short
+
+fn status_of(stay: Stay) -> Status {
+  cancellation = stay.cancellation else return :confirmed
+  if cancellation.on <= stay.period.from { :canceled } else { :cut_short }
+}
 
 data StayView is Json {
   id: Text,
@@ -23,6 +32,9 @@ data StayView is Json {
   boat: BoatJson,
   arrival: time.Date,
   departure: time.Date,
+  status: Status,
+  canceled_on: time.Date?,
+  canceled_by: Role?,
 }
 
 fn view(id: Str, stay: Stay) -> StayView {
@@ -34,6 +46,9 @@ fn view(id: Str, stay: Stay) -> StayView {
     boat: BoatJson { name: stay.boat.name, length_m: length, beam_m: beam, draft_m: draft },
     arrival: date_of(stay.period.from),
     departure: date_of(stay.period.until),
+    status: status_of(stay),
+    canceled_on: stay.cancellation.map(cancellation => date_of(cancellation.on)),
+    canceled_by: stay.cancellation?.by,
   }
 }
 
@@ -65,4 +80,8 @@ fn list(
 
 fn show(caller: SignedIn<Text>, request: Request, id: Str) -> StayView {
   view(id, database.read(request, state => state.stay(viewer_for(caller), id)))
+}
+
+fn cancel(caller: SignedIn<Text>, request: Request, id: Str) -> Response {
+  database.write(request, caller, (state, tx) => http.json_of(200, view(id, state.cancel(tx, id))))
 }

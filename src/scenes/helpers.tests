@@ -99,6 +99,8 @@ pub fn User.book(self, berth: Str, arrival: Int, departure: Int, hull: Hull = Hu
   @client.post("/stays", booking_json(berth, arrival, departure, hull))
 }
 
+pub fn User.cancel(self, stay: Str) -> Reply { @client.post("/stays/{stay}/cancel", "") }
+
 // One field of each item in a list.
 pub fn column(reply: Reply, field: Str) -> List<Text> {
   List.filled_by(reply.int_at("items.size"), at => reply.text_at("items.{at}.{field}"))
