@@ -10,6 +10,7 @@ pub fn add_routes(edit router: http.Router<Text>) {
   router.write("POST /berths", add)
   router.read("GET /berths", list)
   router.read("GET /berths/:name", show)
+  router.write("PUT /berths/:name/measurements", remeasure)
 }
 
 // A berth as it's sent and shown.
@@ -42,4 +43,18 @@ fn list(caller: SignedIn<Text>, request: Request, paging: Paging) -> Listing<Ber
 
 fn show(caller: SignedIn<Text>, request: Request, name: BerthName) -> BerthJson {
   view(name, database.read(request, state => state.berth(viewer_for(caller), name)))
+}
+
+data Measurements is Json { length_m: Meters, width_m: Meters, depth_m: Meters }
+
+fn remeasure(
+  caller: Staff<Text>,
+  request: Request,
+  name: BerthName,
+  new: Measurements,
+) -> Response {
+  space = Space { length: new.length_m, width: new.width_m, depth: new.depth_m }
+  database.write(request, caller, (state, tx) => {
+    http.json_of(200, view(name, state.remeasure(tx, name, space)))
+  })
 }

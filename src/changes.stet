@@ -43,6 +43,20 @@ pub fn State.add_berth(edit self, tx: Tx, name: BerthName, take berth: Berth) {
   @berths.insert(name, berth)
 }
 
+pub fn State.remeasure(edit self, tx: Tx, name: BerthName, space: Space) -> Berth {
+  writer_for(tx).require_role(:harbormaster)
+  berth = Berth { ..error.found(@berths.get(name)), space }
+  if not @confirmed_boats_fit(name, space, @today(tx.now)) {
+    fail error.conflict(
+      "A confirmed boat would no longer fit. Cancel its stay first.",
+      code: "would_not_fit",
+    )
+  }
+
+  @berths.put(name, berth)
+  berth
+}
+
 fn State.require_holder(self, id: Str) {
   if @people.get(id)?.role != :holder {
     fail error.bad_request("No holder has that id.", code: "unknown_holder")

@@ -59,6 +59,18 @@ pub State is saved_state.Stored {
     kept_fit = tx.keeps_rule("a boat is only confirmed in a berth that it fits", new_boats_fit)
     proved require kept_fit
 
+    boats_still_fit = berths.all_changes(before.berths, (name, old_berth, new_berth) => {
+      berth = new_berth else return false
+      was = old_berth else return true
+      was.space == berth.space or after.confirmed_boats_fit(name, berth.space, today)
+    })
+
+    kept_room = tx.keeps_rule(
+      "a berth is never removed, or made too small for a confirmed boat",
+      boats_still_fit,
+    )
+    proved require kept_room
+
     takes_free_nights = stays.all_changes(before.stays, (id, old_stay, new_stay) => {
       stay = new_stay else return true
       old_stay is not none

@@ -75,6 +75,9 @@ fn Stay.holds(self, night: Day) -> Bool {
   @period.has(night) and not (@cancellation is some(cancellation) and cancellation.on <= night)
 }
 
+// Whether the stay is confirmed, and has a night left.
+fn Stay.is_active(self, today: Day) -> Bool { @cancellation is none and today < @period.until }
+
 data StayIndexes { visitor: store.Index<Text>, berth: store.Index<BerthName> }
 
 StayIndexes is store.Indexes<Text, Stay> {
@@ -136,3 +139,16 @@ fn State.is_all(self, name: BerthName, period: Period, night: Night) -> Bool {
 }
 
 fn State.is_free(self, name: BerthName, period: Period) -> Bool { @is_all(name, period, :free) }
+
+// Whether the boat of each active stay in this berth would fit `space`.
+fn State.confirmed_boats_fit(self, name: BerthName, space: Space, today: Day) -> Bool {
+  claim result == every id: Text {
+    if @stays.row(id) is some(stay) and stay.berth == name and stay.is_active(today) {
+      fit.fits(stay.boat.size, space)
+    }
+  }
+
+  @stays.all_with_key(it => it.berth, name).values().all(stay => {
+    not stay.is_active(today) or fit.misfit(stay.boat.size, space) is none
+  })
+}

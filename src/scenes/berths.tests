@@ -1,4 +1,4 @@
-import server/scenarios
+import server/scenarios { day, move_clock, Reply }
 import ./helpers {
   berth_json, harbormaster, holder_of, refusal, register, sized_berth_json, with_server,
 }
@@ -46,5 +46,41 @@ test "a holder sees their own berths, and the harbormaster sees them all" with s
     vic = register("vic", "visitor")
     expect vic.client.get("/berths").int_at("items.size") == 0
     expect vic.client.get("/berths/A1").status() == 404
+  })
+}
+
+fn set_depth(berth: Str, depth: Str) -> Reply {
+  harbormaster()
+    .put("/berths/{berth}/measurements", `{"length_m":12,"width_m":4,"depth_m":` + depth + "}")
+}
+
+test "only the harbormaster measures a berth, and bookings go by the new measurements"
+    with scenarios {
+  with_server(() => {
+    hal = holder_of("A1")
+    _ = hal.release("A1", 1, 9)
+    larger = `{"length_m":20,"width_m":6,"depth_m":4}`
+    expect hal.client.put("/berths/A1/measurements", larger).status() == 403
+    expect set_depth("A2", "2").status() == 404
+    expect set_depth("A1", "2").json_at("depth_m") == "2.00"
+    expect refusal(register("vic", "visitor").book("A1", 1, 3)) == "409 does_not_fit"
+  })
+}
+
+test "a berth can't shrink under a boat until its stay is canceled or over" with scenarios {
+  with_server(() => {
+    _ = holder_of("A1").release("A1", 1, 9)
+    vic = register("vic", "visitor")
+    _ = vic.book("A1", 1, 3)
+    later = vic.book("A1", 5, 7).text_at("id")
+
+    // The boat's draft is 1.8 meters.
+    expect set_depth("A1", "2.1").status() == 200
+    expect refusal(set_depth("A1", "2.09")) == "409 would_not_fit"
+    _ = vic.cancel(later)
+    move_clock(day)
+    expect refusal(set_depth("A1", "2.09")) == "409 would_not_fit"
+    move_clock(day)
+    expect set_depth("A1", "2.09").status() == 200
   })
 }
