@@ -11,6 +11,7 @@ pub fn add_routes(edit router: http.Router<Text>) {
   router.read("GET /berths", list)
   router.read("GET /berths/:name", show)
   router.write("PUT /berths/:name/measurements", remeasure)
+  router.write("PUT /berths/:name/holder", hand_over)
 }
 
 // A berth as it's sent and shown.
@@ -56,5 +57,13 @@ fn remeasure(
   space = Space { length: new.length_m, width: new.width_m, depth: new.depth_m }
   database.write(request, caller, (state, tx) => {
     http.json_of(200, view(name, state.remeasure(tx, name, space)))
+  })
+}
+
+data NewHolder is Json { holder: Text }
+
+fn hand_over(caller: Staff<Text>, request: Request, name: BerthName, new: NewHolder) -> Response {
+  database.write(request, caller, (state, tx) => {
+    http.json_of(200, view(name, state.hand_over(tx, name, new.holder)))
   })
 }

@@ -6,6 +6,9 @@ import tzdata
 // Days are counted from 1970, so that a run of them is a range of numbers.
 pub type Day = time.DayNumber
 
+// The last date that can be written, 9999-12-31. No period has its night.
+pub const last_day: Day = 2_932_896
+
 pub fn date_of(day: Day) -> time.Date { time.Date.from_day_number(day) }
 
 pub fn is_time_zone(name: Str) -> Bool { tzdata.load(name) is not none }

@@ -57,6 +57,25 @@ pub fn State.remeasure(edit self, tx: Tx, name: BerthName, space: Space) -> Bert
   berth
 }
 
+// The new holder hasn't released anything, so the berth's free nights are taken back, and it can't
+// change hands while one is booked.
+pub fn State.hand_over(edit self, tx: Tx, name: BerthName, holder: Str) -> Berth {
+  writer_for(tx).require_role(:harbormaster)
+  var berth = error.found(@berths.get(name))
+  @require_holder(holder)
+  if berth.holder == holder { return berth }
+
+  to_come = nights_from(name, @today(tx.now))
+  if @nights.keys_in(to_come).any(key => @nights.get(key) != some(:free)) {
+    fail error.conflict("A visitor is confirmed in this berth.", code: "would_evict")
+  }
+
+  _ = @nights.remove_range(to_come)
+  berth.holder = holder
+  @berths.put(name, berth)
+  berth
+}
+
 fn State.require_holder(self, id: Str) {
   if @people.get(id)?.role != :holder {
     fail error.bad_request("No holder has that id.", code: "unknown_holder")

@@ -34,12 +34,24 @@ pub State is saved_state.Stored {
     tx.guard_rule("only a berth's holder releases its nights", released_by_holder)
 
     taken_back_by_holder = nights.all_changes(before.nights, ((name, _), _, new_night) => {
-      new_night is not none or before.berths.get(name)?.holder == tx.user_id
+      holder = before.berths.get(name)?.holder
+      new_night is not none or holder == tx.user_id or holder != berths.get(name)?.holder
     })
 
-    kept_take_backs =
-      tx.keeps_rule("only a berth's holder takes back its nights", taken_back_by_holder)
+    kept_take_backs = tx.keeps_rule(
+      "only a berth's holder takes back its nights, unless it changes hands",
+      taken_back_by_holder,
+    )
     proved require kept_take_backs
+
+    handed_over_clear = berths.all_changes(before.berths, (name, old_berth, new_berth) => {
+      old_berth is none
+        or old_berth?.holder == new_berth?.holder
+        or nights.keys_in(nights_from(name, today)).is_empty()
+    })
+
+    kept_handovers = tx.keeps_rule("a new holder inherits no released nights", handed_over_clear)
+    proved require kept_handovers
 
     booked_by_visitor = stays.all_new_values(
       before.stays,

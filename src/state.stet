@@ -57,6 +57,11 @@ pub type Night = free | booked(Text)
 
 type Nights = store.Table<(BerthName, Day), Night>
 
+// The keys of a berth's nights from `first` on.
+fn nights_from(name: BerthName, first: Day) -> store.Range<(BerthName, Day)> {
+  :between((name, first), (name, calendar.last_day))
+}
+
 pub data Boat { name: Name, size: BoatSize }
 
 pub data Cancellation { on: Day, by: Role }

@@ -1,6 +1,8 @@
+import json
 import server/scenarios { day, move_clock, Reply }
 import ./helpers {
-  berth_json, harbormaster, holder_of, refusal, register, sized_berth_json, with_server,
+  berth_json, chart, User, harbormaster, holder_of, refusal, register, sized_berth_json,
+  with_server,
 }
 
 test "only the harbormaster adds a berth, and only for a holder" with scenarios {
@@ -82,5 +84,26 @@ test "a berth can't shrink under a boat until its stay is canceled or over" with
     expect refusal(set_depth("A1", "2.09")) == "409 would_not_fit"
     move_clock(day)
     expect set_depth("A1", "2.09").status() == 200
+  })
+}
+
+fn hand_over(berth: Str, to: User) -> Reply {
+  harbormaster().put("/berths/{berth}/holder", json.object().put("holder", to.id).finish())
+}
+
+test "a berth changes hands only when nobody is booked, and without its releases" with scenarios {
+  with_server(() => {
+    (hal, hope, vic) = (holder_of("A1"), holder_of("A10", "hope"), register("vic", "visitor"))
+    _ = hal.release("A1", 1, 1097)
+    _ = hope.release("A10", 1, 4)
+    _ = vic.book("A1", 1, 3)
+    expect refusal(hand_over("A1", vic)) == "400 unknown_holder"
+    expect refusal(hand_over("A1", hope)) == "409 would_evict"
+    expect hand_over("A1", hal).status() == 200 and chart("A1").starts_with("XXoo")
+
+    move_clock(day * 2)
+    expect hand_over("A1", hope).text_at("holder") == hope.id
+    expect chart("A1") == "XX" and chart("A10") == "ooo"
+    expect hal.release("A1", 3, 5).status() == 404 and hope.release("A1", 3, 5).status() == 204
   })
 }
