@@ -1,0 +1,120 @@
+// These tests break each rule in rules.stet on purpose. The routes never do, so nothing else would
+// notice if a rule were weakened or removed.
+
+const roomy = Space { length: 12, width: 4, depth: 2.5 }
+const shallow = Space { ..roomy, depth: 2 }
+const tern = Boat { name: "Tern", size: BoatSize { length: 10, beam: 3.4, draft: 1.8 } }
+
+fn add_stay(edit state: State, id: Str, visitor: Str, from: Day, until: Day, boat: Boat = tern) {
+  period = Period { from, until }
+  state.stays.put(id, Stay { visitor, berth: "A1", boat, period })
+  set_nights(edit state.nights, "A1", period, :booked(id))
+}
+
+// Today is day 0. Hal has released nights 0 to 5 of A1, and Vic has booked nights 1 and 2.
+fn marina() -> State {
+  var state = State {}
+  state.berths.put("A1", Berth { holder: "hal", space: roomy })
+  set_nights(edit state.nights, "A1", Period { from: 0, until: 6 }, :free)
+  add_stay(edit state, "vics", "vic", 1, 3)
+  state
+}
+
+// Returns the rule that the edit breaks, or "" if it's allowed.
+fn broken_rule(user: Str, role: Role, make_edit: fn(edit State)) -> Text {
+  before = marina()
+  var after = copy before, tx = saved_state.fake_tx(user, Moment.epoch(), role.rank)
+  make_edit(edit after)
+  saved_state.run_rules(before, after, edit tx)
+  tx.broken_rule?.text() else ""
+}
+
+fn change_berth(edit state: State, holder: Str, space: Space) {
+  state.berths.put("A1", Berth { holder, space })
+}
+
+fn cancel_vics(edit state: State, on: Day) {
+  _ = state.stays.update("vics", stay => { stay.cancellation = Cancellation { on, by: :visitor } })
+  set_nights(edit state.nights, "A1", Period { from: 1, until: 3 }, :free)
+}
+
+test "only the harbormaster keeps the time zone, the people and the berths" {
+  eve = Person { name: "Eve", role: :holder, token_hash: none }
+  expect broken_rule("hal", :holder, state => { state.time_zone = "Europe/Oslo" })
+    == "only the harbormaster sets the time zone"
+  expect broken_rule("hal", :holder, state => state.people.put("eve", eve))
+    == "only the harbormaster registers people and issues tokens"
+  expect broken_rule("hal", :holder, state => change_berth(edit state, "hal", Space {
+    ..roomy,
+    depth: 9,
+  })) == "only the harbormaster adds or changes a berth"
+}
+
+test "only a holder releases nights or takes them back" {
+  expect broken_rule("hal", :holder, state => state.nights.put(("A1", 9), :free)) == ""
+  expect broken_rule("boss", :harbormaster, state => state.nights.put(("A1", 9), :free))
+    == "only a berth's holder releases its nights"
+  expect broken_rule("hal", :holder, state => state.nights.remove(("A1", 5))) == ""
+  expect broken_rule("hope", :holder, state => state.nights.remove(("A1", 5)))
+    == "only a berth's holder takes back its nights, unless it changes hands"
+  expect broken_rule("boss", :harbormaster, state => change_berth(edit state, "hope", roomy))
+    == "a new holder inherits no released nights"
+}
+
+test "a new stay is the visitor's own, fits, and takes free nights" {
+  expect broken_rule("val", :visitor, state => add_stay(edit state, "new", "val", 3, 6)) == ""
+  expect broken_rule("vic", :visitor, state => add_stay(edit state, "new", "val", 3, 6))
+    == "a visitor books only for themselves"
+
+  deep = Boat { ..tern, size: BoatSize { ..tern.size, draft: 2.21 } }
+  expect broken_rule("val", :visitor, state => add_stay(edit state, "new", "val", 3, 6, deep))
+    == "a boat is only confirmed in a berth that it fits"
+  expect broken_rule("val", :visitor, state => add_stay(edit state, "new", "val", 2, 4))
+    == "a new stay takes nights that were released and free"
+  expect broken_rule("val", :visitor, state => {
+    add_stay(edit state, "new", "val", 3, 6)
+    state.nights.put(("A1", 5), :free)
+  }) == "a new stay takes nights that were released and free"
+}
+
+test "a confirmed visitor isn't put out" {
+  evicted = "a night stays booked while its stay holds it"
+  expect broken_rule("hal", :holder, state => state.nights.remove(("A1", 2))) == evicted
+  expect broken_rule("hal", :holder, state => state.nights.put(("A1", 1), :free)) == evicted
+
+  too_small = "a berth is never removed, or made too small for a confirmed boat"
+  expect broken_rule("boss", :harbormaster, state => change_berth(edit state, "hal", shallow))
+    == too_small
+}
+
+test "a stay is only canceled by its visitor or the harbormaster, and from today" {
+  changed = "a stay only changes when its visitor or the harbormaster cancels it"
+  expect broken_rule("vic", :visitor, state => cancel_vics(edit state, 0)) == ""
+  expect broken_rule("boss", :harbormaster, state => cancel_vics(edit state, 0)) == ""
+  expect broken_rule("hal", :holder, state => cancel_vics(edit state, 0)) == changed
+  expect broken_rule("vic", :visitor, state => cancel_vics(edit state, -1)) == changed
+  expect broken_rule("vic", :visitor, state => state.stays.remove("vics")) == changed
+  expect broken_rule("vic", :visitor, state => add_stay(edit state, "vics", "vic", 1, 4)) == changed
+}
+
+test "a visitor has at most 10,000 stays" {
+  var state = marina(), tx = saved_state.fake_tx("vic", Moment.epoch(), Role.visitor.rank)
+  for at in 2..10_000 {
+    canceled = Stay {
+      visitor: "vic",
+      berth: "A1",
+      boat: tern,
+      period: Period { from: 0, until: 1 },
+      cancellation: Cancellation { on: 0, by: :visitor },
+    }
+
+    state.stays.put("{at}", canceled)
+  }
+
+  for (night, expected) in [(3, ""), (4, "You have made too many bookings.")] {
+    before = copy state
+    _ = state.book(edit tx, "A1", tern, Period { from: night, until: night + 1 })
+    saved_state.run_rules(before, state, edit tx)
+    expect (tx.broken_rule?.text() else "") == expected
+  }
+}
