@@ -9,6 +9,7 @@ test "only the harbormaster adds a berth, and only for a holder" with scenarios 
   with_server(() => {
     (hal, vic) = (register("hal", "holder"), register("vic", "visitor"))
     expect hal.client.post("/berths", berth_json("A1", hal)).status() == 403
+    expect vic.client.post("/berths", berth_json("A1", hal)).status() == 403
     expect refusal(harbormaster().post("/berths", berth_json("A1", vic))) == "400 unknown_holder"
 
     added = harbormaster().post("/berths", berth_json("A1", hal))

@@ -1,0 +1,66 @@
+// These tests find each route by themselves, including any that's added later.
+import server/access_test { Customer }
+import server/request_search
+import server/scenarios { anonymous }
+import server/two_worlds
+import ./helpers { Hull, booking_json, harbormaster, holder_of, register, with_server }
+
+// A holder, and a visitor who stays in their berth. There are no `leavers`, since one would have to
+// be able to use the staff's routes too. people.tests covers a token that's withdrawn.
+fn set_up_customer(name: Str) -> Customer {
+  berth = "{name.upper_ascii()}-1"
+  (holder, visitor) = (holder_of(berth, "{name} holder"), register("{name} visitor", "visitor"))
+  _ = holder.release(berth, 1, 20)
+  _ = holder.take_back(berth, 18, 20)
+  _ = visitor.search(2, 4)
+  _ = visitor.cancel(visitor.book(berth, 2, 4).text_at("id"))
+  _ = visitor.client.post("/stays", booking_json(berth, 5, 8, boat_name: "{name} boat"))
+  _ = harbormaster().put("/marina", `{"time_zone":"Europe/Athens"}`)
+
+  Customer {
+    people: [holder.client, visitor.client],
+    staff: [harbormaster()],
+    staff_only: ["/people/*", "PUT /marina", "POST /berths", "PUT /berths/*"],
+  }
+}
+
+// Any visitor may find and book the nights that any holder has released.
+fn check_access(set_up: fn(Str) -> Customer) {
+  access_test.run(with_server, set_up, [
+    :shared_reply("GET /vacancies"),
+    :shared_input("POST /stays", "berth"),
+  ])
+}
+
+// The test learns what a list shows from the first of `people`, so each role has a turn at that.
+test "each route keeps holders apart" with scenarios {
+  set_time_limit(5m)
+  check_access(set_up_customer)
+}
+
+test "each route keeps visitors apart" with scenarios {
+  set_time_limit(5m)
+  check_access(name => {
+    var customer = set_up_customer(name)
+    customer.people.reverse()
+    customer
+  })
+}
+
+test "no sequence of requests breaks a rule" (seed: request_search.Seed) with scenarios {
+  request_search.run(with_server, seed, set_up_customer)
+}
+
+// Others can tell that the nights are gone, but nothing more.
+test "neither the holder nor another visitor can tell what boat is booked" with scenarios {
+  two_worlds.run(with_server, worlds => {
+    (hal, vic, val) = (holder_of("A1"), register("vic", "visitor"), register("val", "visitor"))
+    _ = hal.release("A1", 1, 9)
+    _ = worlds.secretly_either(
+      owner: vic.client,
+      outsiders: [hal.client, val.client, anonymous()],
+      () => vic.client.post("/stays", booking_json("A1", 2, 4, boat_name: "Tern")),
+      () => vic.client.post("/stays", booking_json("A1", 2, 4, Hull { length: "7" }, "Puffin")),
+    )
+  })
+}

@@ -1,0 +1,52 @@
+// Each of these runs many times, with a different fault inside `simulate`: a crash, a power loss, a
+// full disk or a failed sync, at each write and sync in turn.
+import tasks
+import server/scenarios { power_loss, Reply, start }
+import ./helpers {
+  booking_json, chart, column, harbormaster, holder_of, register, User, with_server,
+}
+
+test "whatever fails, a release or a return is all or nothing, and is kept if it was acknowledged"
+    with scenarios {
+  with_server(() => {
+    hal = holder_of("A1")
+    _ = hal.release("A1", 1, 4)
+    (released, taken_back) = simulate(() => {
+      tasks.all(() => hal.release("A1", 4, 7), () => hal.take_back("A1", 1, 3))
+    })
+
+    nights = chart("A1")
+    expect ["ooo", "oooooo", "..o", "..oooo"].has(nights)
+    if released.end is :status(204) { expect nights.size == 6 }
+    if taken_back.end is :status(204) { expect nights.starts_with("..") }
+  })
+}
+
+// The first two skippers want the same night, and the third has nights to themselves.
+fn ask(skippers: [User], at: Int) -> Reply {
+  (arrival, departure) = [(1, 3), (2, 4), (4, 6)][at]
+  skippers[at].client.with_header("idempotency-key", "key")
+    .post("/stays", booking_json("A1", arrival, departure))
+}
+
+test "whatever fails, a confirmed stay is kept, and a retry neither doubles it nor loses it"
+    with scenarios {
+  with_server(() => {
+    _ = holder_of("A1").release("A1", 1, 6)
+    skippers = ["vic", "val", "vera"].map(name => register(name, "visitor"))
+    replies = simulate(() => tasks.map_index(3, at => ask(skippers, at)))
+
+    // A skipper who got no reply can't tell whether they're booked, so they ask again.
+    retries = tasks.map_index(3, at => ask(skippers, at))
+    expect retries.map(retry => retry.status()).sorted() == [201, 201, 409]
+    for at, reply in replies {
+      if reply.end is :status(201) { expect retries[at].body == reply.body }
+    }
+
+    power_loss()
+    start([])
+    confirmed = retries.filter(retry => retry.status() == 201).map(retry => retry.text_at("id"))
+    expect column(harbormaster().get("/stays"), "id").sorted() == confirmed.sorted()
+    expect chart("A1") == if retries[0].status() == 201 { "XXoXX" } else { "oXXXX" }
+  })
+}
