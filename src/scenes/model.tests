@@ -1,0 +1,150 @@
+// Compares the server with a plain model, which is written from README.md and calls none of the
+// server's code.
+import json
+import server/scenarios { day, kill, move_clock, start }
+import ./helpers { chart, column, harbormaster, holder_of, Hull, register, User, with_server }
+
+// Few values, so that actions often meet. Days are those of March.
+type Which = Int where 0 <= it <= 1
+type March = Int where 1 <= it <= 8
+type Length = Int where 1 <= it <= 4
+data Dates { first: March, nights: Length }
+
+fn Dates.until(self) -> Int { @first + @nights }
+fn Dates.all(self) -> List<Int> { List.filled_by(@nights, at => @first + at) }
+
+// A deep boat only fits a deep berth.
+type Action =
+  | release(Which, Dates)
+  | take_back(Which, Dates)
+  | book(Which, Dates, is_deep: Bool)
+  | cancel(u8)
+  | remeasure(Which, is_deep: Bool)
+  | hand_over(Which)
+  | next_day
+  | crash
+
+type Actions = List<Action> where it.size <= 24
+
+const names: List<Text> = ["A1", "A2"]
+
+data ModelBerth {
+  holder: Which,
+  is_deep: Bool = true,
+  released: Set<Int> = Set.of([1, 2, 3, 4, 5, 6]),
+}
+
+data ModelStay { id: Text, berth: Which, is_deep: Bool, nights: List<Int> }
+data Model { today: Int = 1, berths: List<ModelBerth>, stays: List<ModelStay> = [] }
+
+fn Model.boats_in(self, berth: Which, night: Int) -> Int {
+  @stays.count(stay => stay.berth == berth and stay.nights.has(night))
+}
+
+fn Model.has_nights_left(self, stay: ModelStay) -> Bool {
+  stay.nights.any(night => night >= @today)
+}
+
+fn Model.can_book(self, berth: Which, dates: Dates, is_deep: Bool) -> Bool {
+  (@berths[berth].is_deep or not is_deep)
+    and dates
+      .all()
+      .all(night => @berths[berth].released.has(night) and @boats_in(berth, night) == 0)
+}
+
+// The status of a request about these dates.
+fn Model.status(self, dates: Dates, is_allowed: Bool, success: Int) -> Int {
+  if dates.first < @today { 400 } else if is_allowed { success } else { 409 }
+}
+
+fn Model.chart(self, berth: Which) -> Text {
+  var marks = ""
+  for night in 1..=(@berths[berth].released.keys().max() else 0) {
+    is_released = @berths[berth].released.has(night)
+    boats = @boats_in(berth, night)
+    expect boats <= (if is_released { 1 } else { 0 })
+    marks.add(if boats == 1 { "X" } else if is_released { "o" } else { "." })
+  }
+
+  marks
+}
+
+// Takes the action on both the server and the model, and expects the same answer.
+fn Model.play(edit self, action: Action, holders: [User], visitor: User) {
+  match action {
+    :release(berth, dates) => {
+      status =
+        holders[@berths[berth].holder].release(names[berth], dates.first, dates.until()).status()
+      expect status == @status(dates, true, 204)
+      if status == 204 { @berths[berth].released.extend(dates.all()) }
+    }
+    :take_back(berth, dates) => {
+      status =
+        holders[@berths[berth].holder].take_back(names[berth], dates.first, dates.until()).status()
+      expect status == @status(dates, dates.all().all(night => @boats_in(berth, night) == 0), 204)
+      if status == 204 {
+        @berths[berth].released.retain(night => not dates.all().has(night))
+      }
+    }
+    :book(berth, dates, is_deep) => {
+      hull = Hull { draft: if is_deep { "2.2" } else { "1.2" } }
+      if dates.first >= @today {
+        offered = column(visitor.search(dates.first, dates.until(), hull), "berth")
+        expect offered.has(names[berth]) == @can_book(berth, dates, is_deep)
+      }
+
+      reply = visitor.book(names[berth], dates.first, dates.until(), hull)
+      expect reply.status() == @status(dates, @can_book(berth, dates, is_deep), 201)
+      if reply.status() == 201 {
+        @stays.push(ModelStay { id: reply.text_at("id"), berth, is_deep, nights: dates.all() })
+      }
+    }
+    :cancel(choice) => if not @stays.is_empty() {
+      (at, today) = (Int(choice) % @stays.size, @today)
+      expect visitor.cancel(@stays[at].id).status()
+        == if @has_nights_left(@stays[at]) { 200 } else { 409 }
+      @stays[at].nights.retain(night => night < today)
+    }
+    :remeasure(berth, is_deep) => {
+      body = `{"length_m":12,"width_m":4,"depth_m":` + (if is_deep { "2.5}" } else { "1.5}" })
+      status = harbormaster().put("/berths/{names[berth]}/measurements", body).status()
+      would_ground = not is_deep
+        and @stays.any(stay => stay.berth == berth and stay.is_deep and @has_nights_left(stay))
+      expect status == if would_ground { 409 } else { 200 }
+      if status == 200 { @berths[berth].is_deep = is_deep }
+    }
+    :hand_over(berth) => {
+      (next, today) = (1 - @berths[berth].holder, @today)
+      body = json.object().put("holder", holders[next].id).finish()
+      status = harbormaster().put("/berths/{names[berth]}/holder", body).status()
+      is_booked = @stays.any(stay => stay.berth == berth and @has_nights_left(stay))
+      expect status == if is_booked { 409 } else { 200 }
+      if status == 200 {
+        @berths[berth].holder = next
+        @berths[berth].released.retain(night => night < today)
+      }
+    }
+    :next_day => {
+      move_clock(day)
+      @today += 1
+    }
+    :crash => {
+      kill()
+      start([])
+    }
+  }
+}
+
+test "the server agrees with a plain model of the marina" (actions: Actions) with scenarios {
+  set_time_limit(5m)
+  with_server(() => {
+    (holders, visitor) = ([holder_of("A1"), holder_of("A2", "hope")], register("vic", "visitor"))
+    for at, holder in holders { _ = holder.release(names[at], 1, 7) }
+
+    var model = Model { berths: [ModelBerth { holder: 0 }, ModelBerth { holder: 1 }] }
+    for action in actions {
+      model.play(action, holders, visitor)
+      for berth in 0..2 { expect chart(names[berth]) == model.chart(berth) }
+    }
+  })
+}
