@@ -47,3 +47,13 @@ test "a visitor who leaves early keeps the nights that are past" with scenarios 
     expect chart("A1") == "XXoooo"
   })
 }
+
+test "a stay can still be cut short before its last night" with scenarios {
+  with_server(() => {
+    _ = holder_of("A1").release("A1", 1, 3)
+    vic = register("vic", "visitor")
+    id = vic.book("A1", 1, 3).text_at("id")
+    move_clock(day)
+    expect vic.cancel(id).text_at("status") == "cut_short" and chart("A1") == "Xo"
+  })
+}

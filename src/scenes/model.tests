@@ -4,27 +4,33 @@ import json
 import server/scenarios { day, kill, move_clock, start }
 import ./helpers { chart, column, harbormaster, holder_of, Hull, register, User, with_server }
 
-// Few values, so that actions often meet. Days are those of March.
+// Few values, so that actions often meet. They're counted from today, so that a long run doesn't
+// end up asking only about the past.
 type Which = Int where 0 <= it <= 1
-type March = Int where 1 <= it <= 8
+type DaysAhead = Int where -1 <= it <= 4
 type Length = Int where 1 <= it <= 4
-data Dates { first: March, nights: Length }
+data Plan { days_ahead: DaysAhead, nights: Length }
+
+// Days are those of March.
+data Dates { first: Int, nights: Length }
+
+fn Plan.dates(self, today: Int) -> Dates { Dates { first: today + @days_ahead, nights: @nights } }
 
 fn Dates.until(self) -> Int { @first + @nights }
 fn Dates.all(self) -> List<Int> { List.filled_by(@nights, at => @first + at) }
 
 // A deep boat only fits a deep berth.
 type Action =
-  | release(Which, Dates)
-  | take_back(Which, Dates)
-  | book(Which, Dates, is_deep: Bool)
+  | release(Which, Plan)
+  | take_back(Which, Plan)
+  | book(Which, Plan, is_deep: Bool)
   | cancel(u8)
   | remeasure(Which, is_deep: Bool)
   | hand_over(Which)
   | next_day
   | crash
 
-type Actions = List<Action> where it.size <= 24
+type Actions = List<Action> where 40 <= it.size <= 60
 
 const names: List<Text> = ["A1", "A2"]
 
@@ -72,13 +78,15 @@ fn Model.chart(self, berth: Which) -> Text {
 // Takes the action on both the server and the model, and expects the same answer.
 fn Model.play(edit self, action: Action, holders: [User], visitor: User) {
   match action {
-    :release(berth, dates) => {
+    :release(berth, plan) => {
+      dates = plan.dates(@today)
       status =
         holders[@berths[berth].holder].release(names[berth], dates.first, dates.until()).status()
       expect status == @status(dates, true, 204)
       if status == 204 { @berths[berth].released.extend(dates.all()) }
     }
-    :take_back(berth, dates) => {
+    :take_back(berth, plan) => {
+      dates = plan.dates(@today)
       status =
         holders[@berths[berth].holder].take_back(names[berth], dates.first, dates.until()).status()
       expect status == @status(dates, dates.all().all(night => @boats_in(berth, night) == 0), 204)
@@ -86,7 +94,8 @@ fn Model.play(edit self, action: Action, holders: [User], visitor: User) {
         @berths[berth].released.retain(night => not dates.all().has(night))
       }
     }
-    :book(berth, dates, is_deep) => {
+    :book(berth, plan, is_deep) => {
+      dates = plan.dates(@today)
       hull = Hull { draft: if is_deep { "2.2" } else { "1.2" } }
       if dates.first >= @today {
         offered = column(visitor.search(dates.first, dates.until(), hull), "berth")
@@ -100,7 +109,7 @@ fn Model.play(edit self, action: Action, holders: [User], visitor: User) {
       }
     }
     :cancel(choice) => if not @stays.is_empty() {
-      (at, today) = (Int(choice) % @stays.size, @today)
+      (at, today) = (@stays.size - 1 - Int(choice) % @stays.size, @today)
       expect visitor.cancel(@stays[at].id).status()
         == if @has_nights_left(@stays[at]) { 200 } else { 409 }
       @stays[at].nights.retain(night => night < today)
