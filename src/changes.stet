@@ -200,7 +200,7 @@ fn State.require_bookable(self, name: BerthName, boat: BoatSize, period: Period,
 // Frees the stay's nights from tonight on, so it also serves a visitor who leaves early.
 pub fn State.cancel(edit self, tx: Tx, id: Str) -> Stay {
   writer = writer_for(tx)
-  var stay = @stay(writer, id)
+  var stay = @stay(writer, id)  // Those who may see a stay are those who may cancel it.
   today = @today(tx.now)
   if stay.cancellation is not none {
     fail error.conflict("That stay is already canceled.", code: "already_canceled")

@@ -9,6 +9,7 @@ pub State is saved_state.Stored {
     is_harbormaster = tx.role == Role.harbormaster.rank
     today = before.today(tx.now)
 
+    // What only the harbormaster does.
     kept_time_zone = tx.keeps_rule(
       "only the harbormaster sets the time zone",
       is_harbormaster or time_zone == before.time_zone,
@@ -27,6 +28,7 @@ pub State is saved_state.Stored {
     )
     proved require kept_berths
 
+    // A berth's nights are its holder's to give.
     released_by_holder = nights.all_changes(before.nights, ((name, _), old_night, _) => {
       old_night is not none or before.berths.get(name)?.holder == tx.user_id
     })
@@ -53,6 +55,7 @@ pub State is saved_state.Stored {
     kept_handovers = tx.keeps_rule("a new holder inherits no released nights", handed_over_clear)
     proved require kept_handovers
 
+    // What it takes to confirm a stay.
     booked_by_visitor = stays.all_new_values(
       before.stays,
       stay => stay.visitor,
@@ -71,18 +74,6 @@ pub State is saved_state.Stored {
     kept_fit = tx.keeps_rule("a boat is only confirmed in a berth that it fits", new_boats_fit)
     proved require kept_fit
 
-    boats_still_fit = berths.all_changes(before.berths, (name, old_berth, new_berth) => {
-      berth = new_berth else return false
-      was = old_berth else return true
-      was.space == berth.space or after.confirmed_boats_fit(name, berth.space, today)
-    })
-
-    kept_room = tx.keeps_rule(
-      "a berth is never removed, or made too small for a confirmed boat",
-      boats_still_fit,
-    )
-    proved require kept_room
-
     takes_free_nights = stays.all_changes(before.stays, (id, old_stay, new_stay) => {
       stay = new_stay else return true
       old_stay is not none
@@ -94,12 +85,25 @@ pub State is saved_state.Stored {
       tx.keeps_rule("a new stay takes nights that were released and free", takes_free_nights)
     proved require kept_free_nights
 
+    // What a confirmed visitor can count on.
     nobody_is_evicted = nights.all_changes(before.nights, ((_, day), old_night, _) => {
       some(:booked(id)) = old_night else return true
       not (stays.get(id) is some(stay) and stay.holds(day))
     })
 
     tx.guard_rule("a night stays booked while its stay holds it", nobody_is_evicted)
+
+    boats_still_fit = berths.all_changes(before.berths, (name, old_berth, new_berth) => {
+      berth = new_berth else return false
+      was = old_berth else return true
+      was.space == berth.space or after.confirmed_boats_fit(name, berth.space, today)
+    })
+
+    kept_room = tx.keeps_rule(
+      "a berth is never removed, or made too small for a confirmed boat",
+      boats_still_fit,
+    )
+    proved require kept_room
 
     only_canceled = stays.all_changes(before.stays, (_, old_stay, new_stay) => {
       was = old_stay else return true
@@ -126,10 +130,14 @@ pub State is saved_state.Stored {
       message: "You have made too many bookings.",
     )
 
-    // Canceling frees a stay's nights without reading them, so two rules rest on the stays and the
-    // nights agreeing. The tests that break rules on purpose skip these proofs.
+    // The rules above look at the rows that changed, and these proofs are about all of them. The
+    // tests that break rules on purpose skip them.
     if not tx.skips_proof {
       proved require if before.is_valid() { after.is_valid() }
+      proved require if before.every_boat_fits(today) { after.every_boat_fits(today) }
+
+      // Canceling frees a stay's nights without reading them, so these two rules rest on the stays
+      // and the nights agreeing.
       proved require if before.is_valid() { released_by_holder and nobody_is_evicted }
     }
   }

@@ -80,8 +80,8 @@ fn Stay.holds(self, night: Day) -> Bool {
   @period.has(night) and not (@cancellation is some(cancellation) and cancellation.on <= night)
 }
 
-// Whether the stay is confirmed, and has a night left.
-fn Stay.is_active(self, today: Day) -> Bool { @cancellation is none and today < @period.until }
+// Whether the stay holds tonight, or any later night.
+fn Stay.is_active(self, today: Day) -> Bool { @holds(max(today, @period.from)) }
 
 data StayIndexes { visitor: store.Index<Text>, berth: store.Index<BerthName> }
 
@@ -118,7 +118,20 @@ spec fn State.is_valid(self) -> Bool {
   }
 }
 
-pub proof fn new_state_is_valid() { claim State {}.is_valid() }
+// From `today` on, no boat spends a night in a berth that's too small for it.
+spec fn State.every_boat_fits(self, today: Day) -> Bool {
+  every id: Text {
+    every night: Day {
+      if @stays.row(id) is some(stay) and today <= night and stay.holds(night) {
+        @berths.row(stay.berth) is some(berth) and fit.fits(stay.boat.size, berth.space)
+      }
+    }
+  }
+}
+
+pub proof fn new_state_is_valid(today: Day) {
+  claim State {}.is_valid() and State {}.every_boat_fits(today)
+}
 
 pub proof fn no_night_is_shared(state: State, one_id: Text, other_id: Text, night: Day) {
   require state.is_valid(), one_id != other_id
