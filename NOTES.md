@@ -18,3 +18,21 @@
 5. Only I manage my berth's nights, and only the harbormaster changes its measurements.
 6. No other visitor, and no holder, sees my stays.
 7. A release or a booking that I was told succeeded is still there after a restart.
+
+## Other rules
+- A person has one role, which never changes. A holder who also wants to visit needs a second
+  account.
+- A berth's name is 1 to 32 capital letters, digits or hyphens. Berths are never renamed or removed,
+  and nor are people or stays.
+- A measurement is from 0.01 to 1,000 meters. One with a fraction of a centimeter is refused, and
+  not rounded.
+- A boat's measurements are the skipper's word. Boats aren't registered, so one visitor may hold
+  several berths on the same night.
+- A stay is in one berth. To change its dates, cancel and book again, or book the nights next to it.
+- Tonight becomes the past at midnight, so a boat that arrives after that can't book the night that's
+  under way.
+- Releasing a night twice, or taking back one that isn't released, succeeds and changes nothing.
+- The harbormaster can't release, take back or book nights.
+- A visitor isn't told whose berth it is, or whether a night that isn't free is booked or unreleased.
+- Withdrawing someone's token leaves their releases and stays in force.
+- A visitor's 10,000 stays include those that are canceled or over.

@@ -2,3 +2,108 @@
 
 An HTTP service where a marina's berth holders release the nights that they're away, and visiting
 skippers book a berth that fits their boat.
+
+## Running it
+
+    stet build
+    export HARBORMASTER_TOKEN=$(od -An -N24 -tx1 /dev/urandom | tr -dc 0-9a-f)
+    tmp/main &
+
+`HARBORMASTER_TOKEN` is what the harbormaster signs in with, and needs at least 16 characters. The
+server listens on `HOST` and `PORT` (127.0.0.1 and 8080), and keeps its data in the folder `DATA`
+(data/).
+
+In the same shell, the harbormaster registers a holder, their berth and a visitor. The holder goes
+cruising, and the visitor finds the berth and books it. Use dates in the next three years.
+
+    call() { curl -sS "127.0.0.1:8080$2" -H "Authorization: Bearer $1" ${3:+--json "$3"}; echo; }
+    field() { sed "s/.*\"$1\":\"\([^\"]*\)\".*/\1/"; }
+
+    hal=$(call $HARBORMASTER_TOKEN /people '{"name": "Hal", "role": "holder"}')
+    holder=$(echo "$hal" | field token)
+    visitor=$(call $HARBORMASTER_TOKEN /people '{"name": "Vic", "role": "visitor"}' | field token)
+    call $HARBORMASTER_TOKEN /berths '{"name": "B12", "holder": "'$(echo "$hal" | field id)'",
+      "length_m": 12, "width_m": 4, "depth_m": 2.5}'
+
+    call $holder /berths/B12/release '{"from": "2028-07-01", "until": "2028-07-15"}'
+    call $visitor '/vacancies?arrival=2028-07-03&departure=2028-07-06&length_m=10&beam_m=3.4&draft_m=1.8'
+    call $visitor /stays '{"berth": "B12", "arrival": "2028-07-03", "departure": "2028-07-06",
+      "boat": {"name": "Tern", "length_m": 10, "beam_m": 3.4, "draft_m": 1.8}}'
+
+The holder can't come home on the 5th (409 `would_evict`), but can on the 6th:
+
+    call $holder /berths/B12/take-back '{"from": "2028-07-05", "until": "2028-07-15"}'
+    call $holder /berths/B12/take-back '{"from": "2028-07-06", "until": "2028-07-15"}'
+
+## How the desk works
+- **Nights.** A night goes by the date on which it begins, and a period doesn't include the night of
+  its last date. So one boat may arrive on the day that another leaves. Nights can be released,
+  booked and taken back from tonight to three years (1,096 nights) ahead, by the date in the
+  marina's time zone. That's UTC until the harbormaster sets it.
+- **Fit.** A berth must be 0.50 m longer than the boat, 0.40 m wider than its beam, and 0.30 m
+  deeper than its draft at the lowest tide. Measurements are in meters, with up to two decimals.
+- **Ranking.** The shortest suitable berth comes first, then the narrowest, then the shallowest,
+  which leaves large berths for the boats that need them. Ties go by name.
+- **Early returns.** A holder takes back all the nights that they ask for, or none if one is booked.
+- **Cancellations.** The visitor or the harbormaster may cancel a stay until the day before its
+  departure. Its nights from tonight on are then free for others. Its `status` goes from `confirmed`
+  to `canceled`, or to `cut_short` if its first night has passed.
+
+## Routes
+Send `Authorization: Bearer TOKEN`, and JSON bodies.
+
+| Route | Who | What it takes or shows |
+|-|-|-|
+| `GET /marina` | Anyone signed in | `time_zone`, `today` |
+| `PUT /marina` | Harbormaster | `time_zone`, such as Europe/Athens |
+| `POST /people` | Harbormaster | `name`, `role` (`holder` or `visitor`). The reply has their `token`, which is never shown again |
+| `GET /people` | Harbormaster | Everyone who is registered |
+| `POST /people/:id/token` | Harbormaster | Replaces their token |
+| `DELETE /people/:id/token` | Harbormaster | Withdraws their token |
+| `POST /berths` | Harbormaster | `name`, `holder` (an id), `length_m`, `width_m`, `depth_m` |
+| `PUT /berths/:name/measurements` | Harbormaster | `length_m`, `width_m`, `depth_m`. Refused if a confirmed boat would no longer fit |
+| `PUT /berths/:name/holder` | Harbormaster | `holder`. Refused while a night to come is booked. Takes back the free ones |
+| `GET /berths`, `GET /berths/:name` | Its holder, harbormaster | Berths and their measurements |
+| `POST /berths/:name/release` | Its holder | `from`, `until` |
+| `POST /berths/:name/take-back` | Its holder | `from`, `until` |
+| `GET /berths/:name/nights` | Its holder, harbormaster | Each released night from today or `?from=`, as `free` or `booked` |
+| `GET /vacancies` | Visitor, harbormaster | `?arrival=`, `departure`, `length_m`, `beam_m`, `draft_m`. All the suitable berths, ranked |
+| `POST /stays` | Visitor | `berth`, `arrival`, `departure`, and a `boat` with `name`, `length_m`, `beam_m`, `draft_m` |
+| `GET /stays`, `GET /stays/:id` | Its visitor, harbormaster | Stays, latest booking first. `?berth=` narrows the list |
+| `POST /stays/:id/cancel` | Its visitor, harbormaster | The stay as it now is |
+| `GET /healthz` | Anyone | Whether the server is ready |
+
+A list is `{"items": […], "next": …}`. Pass `next` as `?cursor=` for the following page, and set
+its size with `?limit=` (100, at most 500). Vacancies come in one page. To retry a write safely, send
+the same `Idempotency-Key` header each time.
+
+A refusal is `{"error": CODE, "message": …}`. Someone else's berth or stay gets 404, and the
+marina's rules give 409 with `does_not_fit`, `not_free`, `would_evict`, `would_not_fit`,
+`already_canceled`, `stay_over` or `name_taken`.
+
+## What's proved, and what's tested
+These are **proved** of every change that any route can save. The proofs trust sign-in and the
+store, and take today's date as given.
+- A boat is only confirmed in a berth that it fits, with the clearances above, and no new
+  measurement leaves it a night to come in one that it doesn't.
+- A stay only takes nights that were released and free, and only the berth's holder releases one.
+- No two stays hold one berth on the same night.
+- A stay keeps its nights unless its visitor or the harbormaster cancels it.
+- Only the holder takes nights back, unless the berth changes hands. Only the harbormaster changes
+  berths, people or the time zone.
+
+The rules behind these (src/rules.stet) are also checked as each change is saved, and so is the
+limit of 10,000 stays for a visitor.
+
+It's also proved that the functions which look up and list stays give nobody but the harbormaster
+another person's stay. That no reply leaks one in some other way is only tested.
+
+These are **only tested**:
+- That a fair request is accepted, and that its reply shows what was saved.
+- Which berths a search finds, and their order.
+- Sign-in, who may see berths and people, and turning dates and time zones into nights.
+- That requests which arrive together take effect one at a time, and that what was acknowledged
+  survives a crash, a power loss or a full disk.
+
+The tests run the whole server in a simulation, and compare it with a plain model. One runs the
+built program with 1,000 berths that are each released for three years.
