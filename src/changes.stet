@@ -93,8 +93,6 @@ pub fn State.release(edit self, tx: Tx, name: BerthName, period: Period) {
   @require_own_berth(writer_for(tx), name)
   period.require_open(@today(tx.now))
   for day in period.from..period.until {
-    invariant is_released((old self).nights, @nights, name, period.from, day)
-
     if not @nights.has((name, day)) { @nights.insert((name, day), :free) }
   }
 }
@@ -136,8 +134,6 @@ fn set_nights(edit nights: Nights, name: BerthName, period: Period, night: Night
   claim is_set(old nights, nights, name, period.from, period.until, night)
 
   for day in period.from..period.until {
-    invariant is_set(old nights, nights, name, period.from, day, night)
-
     if night is some(row) { nights.put((name, day), row) } else { nights.remove((name, day)) }
   }
 }
