@@ -8,6 +8,9 @@
   measurements are refused until the harbormaster has canceled that stay, so that nobody keeps a
   confirmation for a berth that their boat doesn't fit.
 - **May a holder know who is in their berth?** Here they only see which nights are booked.
+- **What if the machine's clock was far ahead?** If a berth was remeasured or handed over meanwhile,
+  or a stay canceled, the marina keeps that wrong date even once the clock is right, since going
+  back could break rules 1 and 2. No route overrides that, so it takes restoring a backup.
 
 ## Rules that must always hold
 1. My boat is only confirmed in a berth that it fits, in length, beam and draft.
@@ -18,6 +21,8 @@
 5. Only I manage my berth's nights, and only the harbormaster changes its measurements.
 6. No other visitor, and no holder, sees my stays.
 7. A release or a booking that I was told succeeded is still there after a restart.
+8. A night that was past when a berth was remeasured or handed over, or a stay was canceled, never
+   comes back, whatever happens to the time zone or the clock.
 
 ## Other rules
 - A person has one role, which never changes. A holder who also wants to visit needs a second

@@ -40,6 +40,9 @@ The holder can't come home on the 5th (409 `would_evict`), but can on the 6th:
   its last date. So one boat may arrive on the day that another leaves. Nights can be released,
   booked and taken back from tonight to three years (1,096 nights) ahead, by the date in the
   marina's time zone. That's UTC until the harbormaster sets it.
+- **The past.** Remeasuring a berth, handing it over or canceling a stay makes that day's date final.
+  If a new time zone or the machine's clock then gives an earlier one, the marina keeps its date
+  until the clocks catch up.
 - **Fit.** A berth must be 0.50 m longer than the boat, 0.40 m wider than its beam, and 0.30 m
   deeper than its draft at the lowest tide. Measurements are in meters, with up to two decimals.
 - **Ranking.** The shortest suitable berth comes first, then the narrowest, then the shallowest,

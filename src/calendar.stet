@@ -6,6 +6,9 @@ import tzdata
 // Days are counted from 1970, so that a run of them is a range of numbers.
 pub type Day = time.DayNumber
 
+// The first date that can be written, 0000-01-01.
+pub const first_day: Day = -719_528
+
 // The last date that can be written, 9999-12-31. No period has its night.
 pub const last_day: Day = 2_932_896
 

@@ -13,6 +13,13 @@ pub fn State.set_time_zone(edit self, tx: Tx, name: Str) {
   @time_zone = name
 }
 
+// Returns today, for a change that would do harm if an earlier night came back. Other changes don't
+// close the past, so that a wrong time zone or a fast clock can usually be put right at once.
+fn State.close_past(edit self, now: Moment) -> Day {
+  @closed_before = @today(now)
+  @closed_before
+}
+
 // ## People
 
 // Returns the new person's id.
@@ -46,7 +53,8 @@ pub fn State.add_berth(edit self, tx: Tx, name: BerthName, take berth: Berth) {
 pub fn State.remeasure(edit self, tx: Tx, name: BerthName, space: Space) -> Berth {
   writer_for(tx).require_role(:harbormaster)
   berth = Berth { ..error.found(@berths.get(name)), space }
-  if not @confirmed_boats_fit(name, space, @today(tx.now)) {
+  today = @close_past(tx.now)
+  if not @confirmed_boats_fit(name, space, today) {
     fail error.conflict(
       "A confirmed boat would no longer fit. Cancel its stay first.",
       code: "would_not_fit",
@@ -65,7 +73,7 @@ pub fn State.hand_over(edit self, tx: Tx, name: BerthName, holder: Str) -> Berth
   @require_holder(holder)
   if berth.holder == holder { return berth }
 
-  to_come = nights_from(name, @today(tx.now))
+  to_come = nights_from(name, @close_past(tx.now))
   if @nights.keys_in(to_come).any(key => @nights.get(key) != some(:free)) {
     fail error.conflict("A visitor is confirmed in this berth.", code: "would_evict")
   }
@@ -197,7 +205,7 @@ fn State.require_bookable(self, name: BerthName, boat: BoatSize, period: Period,
 pub fn State.cancel(edit self, tx: Tx, id: Str) -> Stay {
   writer = writer_for(tx)
   var stay = @stay(writer, id)  // Those who may see a stay are those who may cancel it.
-  today = @today(tx.now)
+  today = @close_past(tx.now)
   if stay.cancellation is not none {
     fail error.conflict("That stay is already canceled.", code: "already_canceled")
   }

@@ -5,7 +5,7 @@ part of state
 pub State is saved_state.Stored {
   fn rules(before: State, after: State, edit tx: Tx) {
     // A new table won't compile until it's listed here.
-    State { time_zone, people, berths, nights, stays } = after
+    State { time_zone, closed_before, people, berths, nights, stays } = after
     is_harbormaster = tx.role == Role.harbormaster.rank
     today = before.today(tx.now)
 
@@ -27,6 +27,27 @@ pub State is saved_state.Stored {
       berths.all_changes(before.berths, (_, _, _) => is_harbormaster),
     )
     proved require kept_berths
+
+    // The rules below pass over the nights that are past, so those mustn't come back.
+    kept_closed = tx.keeps_rule(
+      "a closed night is never reopened, and only past nights are closed",
+      before.closed_before <= closed_before <= today,
+    )
+    proved require kept_closed
+
+    kept_closing = tx.keeps_rule(
+      "changing a berth or a stay closes the past",
+      closed_before == today
+        or (berths.all_old_rows(before.berths, _ => false)
+          and stays.all_old_rows(before.stays, _ => false)),
+    )
+    proved require kept_closing
+
+    kept_past = tx.keeps_rule(
+      "a night that's past never changes",
+      nights.all_changes(before.nights, ((_, day), _, _) => today <= day),
+    )
+    proved require kept_past
 
     // A berth's nights are its holder's to give.
     released_by_holder = nights.all_changes(before.nights, ((name, _), old_night, _) => {

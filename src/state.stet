@@ -94,6 +94,7 @@ StayIndexes is store.Indexes<Text, Stay> {
 
 pub type State {
   pub readonly time_zone: Text = "UTC",
+  closed_before: Day = calendar.first_day,  // The nights before this day are past for good.
   people: store.Table<Text, Person, store.InMemory, PersonIndexes> = store.Table(),
   berths: store.Table<BerthName, Berth, store.InMemory, BerthIndexes> = store.Table(),
   nights: Nights = store.Table(),
@@ -104,8 +105,12 @@ pub State is store.Tables
 
 pub const database = saved_state.Database<State>.new()
 
-// The date at the marina. Nights before it are past, and can't be changed.
-pub fn State.today(self, now: Moment) -> Day { calendar.day_at(now, @time_zone) }
+// The date at the marina. Nights before it are past, and can't be changed. The clocks can show an
+// earlier date than they did, if the time zone changes or the machine's clock is set back, but that
+// doesn't bring back a night that's closed.
+pub fn State.today(self, now: Moment) -> Day {
+  max(calendar.day_at(now, @time_zone), @closed_before)
+}
 
 // The stays and the nights agree: a night is booked for a stay exactly when that stay holds it.
 // rules.stet proves that every change keeps this true.

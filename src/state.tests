@@ -13,7 +13,7 @@ fn add_stay(edit state: State, id: Str, visitor: Str, from: Day, until: Day, boa
 
 // Today is day 0. Hal has released nights 0 to 5 of A1, and Vic has booked nights 1 and 2.
 fn marina() -> State {
-  var state = State {}
+  var state = State { closed_before: 0 }
   state.berths.put("A1", Berth { holder: "hal", space: roomy })
   set_nights(edit state.nights, "A1", Period { from: 0, until: 6 }, :free)
   add_stay(edit state, "vics", "vic", 1, 3)
@@ -21,9 +21,9 @@ fn marina() -> State {
 }
 
 // Returns the rule that the edit breaks, or "" if it's allowed.
-fn broken_rule(user: Str, role: Role, make_edit: fn(edit State)) -> Text {
+fn broken_rule(user: Str, role: Role, make_edit: fn(edit State), today: Day = 0) -> Text {
   before = marina()
-  var after = copy before, tx = saved_state.fake_tx(user, Moment.epoch(), role.rank)
+  var after = copy before, tx = saved_state.fake_tx(user, Moment.epoch() + 24h * today, role.rank)
   make_edit(edit after)
   saved_state.run_rules(before, after, edit tx)
   tx.broken_rule?.text() else ""
@@ -48,6 +48,28 @@ test "only the harbormaster keeps the time zone, the people and the berths" {
     ..roomy,
     depth: 9,
   })) == "only the harbormaster adds or changes a berth"
+}
+
+test "the past is closed by a change that relies on it, and stays as it was" {
+  reopened = "a closed night is never reopened, and only past nights are closed"
+  expect broken_rule("boss", :harbormaster, state => { state.closed_before = -1 }) == reopened
+  expect broken_rule("boss", :harbormaster, state => { state.closed_before = 1 }) == reopened
+
+  left_open = "changing a berth or a stay closes the past"
+  expect broken_rule("vic", :visitor, state => cancel_vics(edit state, 1), today: 1) == left_open
+  expect broken_rule(
+    "boss",
+    :harbormaster,
+    state => change_berth(edit state, "hal", shallow),
+    today: 3,
+  ) == left_open
+  expect broken_rule("boss", :harbormaster, state => {
+    change_berth(edit state, "hal", shallow)
+    state.closed_before = 3
+  }, today: 3) == ""
+
+  expect broken_rule("hal", :holder, state => state.nights.remove(("A1", 0)), today: 1)
+    == "a night that's past never changes"
 }
 
 test "only a holder releases nights or takes them back" {

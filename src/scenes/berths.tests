@@ -1,8 +1,7 @@
-import json
-import server/scenarios { day, move_clock, Reply }
+import server/scenarios { day, move_clock }
 import ./helpers {
-  berth_json, chart, User, harbormaster, holder_of, refusal, register, sized_berth_json,
-  with_server,
+  berth_json, chart, hand_over, harbormaster, holder_of, refusal, register, set_depth,
+  sized_berth_json, with_server,
 }
 
 test "only the harbormaster adds a berth, and only for a holder" with scenarios {
@@ -52,11 +51,6 @@ test "a holder sees their own berths, and the harbormaster sees them all" with s
   })
 }
 
-fn set_depth(berth: Str, depth: Str) -> Reply {
-  harbormaster()
-    .put("/berths/{berth}/measurements", `{"length_m":12,"width_m":4,"depth_m":` + depth + "}")
-}
-
 test "only the harbormaster measures a berth, and bookings go by the new measurements"
     with scenarios {
   with_server(() => {
@@ -86,10 +80,6 @@ test "a berth can't shrink under a boat until its stay is canceled or over" with
     move_clock(day)
     expect set_depth("A1", "2.09").status() == 200
   })
-}
-
-fn hand_over(berth: Str, to: User) -> Reply {
-  harbormaster().put("/berths/{berth}/holder", json.object().put("holder", to.id).finish())
 }
 
 test "a berth changes hands only when nobody is booked, and without its releases" with scenarios {

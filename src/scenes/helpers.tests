@@ -42,6 +42,19 @@ pub fn holder_of(berth: Str, name: Str = "hal") -> User {
   holder
 }
 
+pub fn set_depth(berth: Str, depth: Str) -> Reply {
+  harbormaster()
+    .put("/berths/{berth}/measurements", `{"length_m":12,"width_m":4,"depth_m":` + depth + "}")
+}
+
+pub fn hand_over(berth: Str, to: User) -> Reply {
+  harbormaster().put("/berths/{berth}/holder", json.object().put("holder", to.id).finish())
+}
+
+pub fn set_time_zone(name: Str) -> Reply {
+  harbormaster().put("/marina", json.object().put("time_zone", name).finish())
+}
+
 // A scene starts on 2027-03-01, so `march(1)` is tonight. Days past 31 run on into April.
 pub fn march(day: Int) -> time.Date {
   time.Date.of(2027, 3, 1)?.plus_days(day - 1) else panic("that's a date")

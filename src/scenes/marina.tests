@@ -1,5 +1,8 @@
-import server/scenarios { kill, move_clock, start }
-import ./helpers { harbormaster, refusal, register, with_server }
+import server/scenarios { day, kill, move_clock, power_loss, start }
+import ./helpers {
+  chart, column, hand_over, harbormaster, holder_of, march, refusal, register, set_depth,
+  set_time_zone, with_server,
+}
 
 // A scene starts on 2027-03-01, just after 09:00 UTC.
 test "the date is the one in the marina's time zone" with scenarios {
@@ -22,5 +25,91 @@ test "only the harbormaster sets the time zone, and only to one that exists" wit
     expect register("hal", "holder").client.put("/marina", `{"time_zone":"UTC"}`).status() == 403
     expect refusal(harbormaster().put("/marina", `{"time_zone":"Atlantis"}`))
       == "400 unknown_time_zone"
+  })
+}
+
+// The two things that can move the date in either direction.
+type Mover = time_zone | clock
+
+// Moves from March 1, when a scene starts, to the day before. That's `march(0)`.
+fn Mover.go_back(self) {
+  match self {
+    :time_zone => expect set_time_zone("Etc/GMT+12").status() == 200
+    :clock => move_clock(-day)
+  }
+}
+
+fn Mover.go_forward(self) {
+  match self {
+    :time_zone => expect set_time_zone("UTC").status() == 200
+    :clock => move_clock(day)
+  }
+}
+
+fn today() -> Text { harbormaster().get("/marina").text_at("today") }
+
+test "a boat's night doesn't come back once its berth has shrunk" with scenarios {
+  mover = each(Mover.all)
+  with_server(() => {
+    mover.go_back()
+    _ = holder_of("A1").release("A1", 0, 1)
+    expect register("vic", "visitor").book("A1", 0, 1).status() == 201
+
+    mover.go_forward()
+    expect set_depth("A1", "1").status() == 200
+    power_loss()
+    start([])
+    mover.go_back()
+    expect today() == "{march(1)}"
+
+    // The date only waits for the clocks to catch up.
+    move_clock(day)
+    expect today() == "{march(1)}"
+    move_clock(day)
+    expect today() == "{march(2)}"
+  })
+}
+
+test "a night that the last holder released doesn't come back to the next" with scenarios {
+  mover = each(Mover.all)
+  with_server(() => {
+    mover.go_back()
+    expect holder_of("A1").release("A1", 0, 1).status() == 204
+
+    mover.go_forward()
+    expect hand_over("A1", register("hope", "holder")).status() == 200
+    mover.go_back()
+    vic = register("vic", "visitor")
+    expect vic.search(0, 1).status() == 400
+    expect refusal(vic.book("A1", 0, 1)) == "400 in_the_past"
+  })
+}
+
+// Otherwise it would hold tonight, and nobody could cancel it.
+test "a stay that was cut short doesn't get a night back" with scenarios {
+  mover = each(Mover.all)
+  with_server(() => {
+    mover.go_back()
+    (hal, vic) = (holder_of("A1"), register("vic", "visitor"))
+    _ = hal.release("A1", 0, 2)
+    id = vic.book("A1", 0, 2).text_at("id")
+
+    mover.go_forward()
+    expect vic.cancel(id).text_at("status") == "cut_short"
+    mover.go_back()
+    expect column(hal.client.get("/berths/A1/nights"), "status") == ["free"]
+  })
+}
+
+test "a wrong date can be put right, if nothing has relied on it" with scenarios {
+  mover = each(Mover.all)
+  with_server(() => {
+    (hal, vic) = (holder_of("A1"), register("vic", "visitor"))
+    _ = hal.release("A1", 1, 4)
+    _ = vic.book("A1", 1, 2)
+    expect set_depth("A1", "1").status() == 409
+    mover.go_back()
+    expect today() == "{march(0)}"
+    expect hal.release("A1", 0, 1).status() == 204 and vic.book("A1", 0, 1).status() == 201
   })
 }
