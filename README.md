@@ -86,7 +86,7 @@ marina's rules give 409 with `does_not_fit`, `not_free`, `would_evict`, `would_n
 
 ## What's proved, and what's tested
 These are **proved** of every change that any route can save. The proofs trust sign-in and the
-store, and take today's date as given.
+store, and hold however the clock or the time zone moves.
 - A boat is only confirmed in a berth that it fits, with the clearances above, and no new
   measurement leaves it a night to come in one that it doesn't.
 - A stay only takes nights that were released and free, and only the berth's holder releases one.

@@ -157,6 +157,15 @@ pub State is saved_state.Stored {
       proved require if before.is_valid() { after.is_valid() }
       proved require if before.every_boat_fits(today) { after.every_boat_fits(today) }
 
+      // The next change may see an earlier date than `today`, but never one that's closed.
+      proved require if before.every_boat_fits(before.closed_before) {
+        after.every_boat_fits(closed_before)
+      }
+
+      proved require if before.is_valid() and before.nights_are_real() {
+        after.nights_are_real() and holders_gave_nights(before, after, tx.user_id)
+      }
+
       // Canceling frees a stay's nights without reading them, so these two rules rest on the stays
       // and the nights agreeing.
       proved require if before.is_valid() { released_by_holder and nobody_is_evicted }

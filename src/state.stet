@@ -109,6 +109,8 @@ pub const database = saved_state.Database<State>.new()
 // earlier date than they did, if the time zone changes or the machine's clock is set back, but that
 // doesn't bring back a night that's closed.
 pub fn State.today(self, now: Moment) -> Day {
+  claim result >= @closed_before
+
   max(calendar.day_at(now, @time_zone), @closed_before)
 }
 
@@ -134,8 +136,38 @@ spec fn State.every_boat_fits(self, today: Day) -> Bool {
   }
 }
 
+// Each released night is of a berth that exists, so a new berth starts with none, and is a night
+// that a period can have, so `nights_from` misses none.
+spec fn State.nights_are_real(self) -> Bool {
+  every key: (BerthName, Day) {
+    if @nights.row(key) is not none { @berths.row(key.0) is not none and key.1 < calendar.last_day }
+  }
+}
+
+// Each released night that could still come was released by its berth's holder: either `user` is
+// that holder, or it was already released and the holder is the same.
+spec fn holders_gave_nights(before: State, after: State, user: Str) -> Bool {
+  every key: (BerthName, Day) {
+    if after.closed_before <= key.1 and after.nights.row(key) is not none {
+      after.berths.row(key.0) is some(berth)
+        and if before.nights.row(key) is none {
+          berth.holder == user
+        } else {
+          before.berths.row(key.0)?.holder == berth.holder
+        }
+    }
+  }
+}
+
 pub proof fn new_state_is_valid(today: Day) {
-  claim State {}.is_valid() and State {}.every_boat_fits(today)
+  claim State {}.is_valid() and State {}.every_boat_fits(today) and State {}.nights_are_real()
+}
+
+// Every change keeps the first `require` true (rules.stet), and `State.today` meets the second
+// whatever the clock and the time zone say.
+pub proof fn boats_fit_on_any_date(state: State, today: Day) {
+  require state.every_boat_fits(state.closed_before), today >= state.closed_before
+  claim state.every_boat_fits(today)
 }
 
 pub proof fn no_night_is_shared(state: State, one_id: Text, other_id: Text, night: Day) {
