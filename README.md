@@ -98,12 +98,14 @@ store, and hold however the clock or the time zone moves.
 The rules behind these (src/rules.stet) are also checked as each change is saved, and so is the
 limit of 10,000 stays for a visitor.
 
+It's proved that a search finds exactly the berths that a booking would accept at that moment, in
+the order above.
+
 It's also proved that the functions which look up and list stays give nobody but the harbormaster
 another person's stay. That no reply leaks one in some other way is only tested.
 
 These are **only tested**:
 - That a fair request is accepted, and that its reply shows what was saved.
-- Which berths a search finds, and their order.
 - Sign-in, who may see berths and people, and turning dates and time zones into nights.
 - That requests which arrive together take effect one at a time, and that what was acknowledged
   survives a crash, a power loss or a full disk.

@@ -77,7 +77,7 @@ pub fn State.nights_page(
   paging.page_of(@nights.all().under(name).from((name, first)))
 }
 
-// The berths that the boat could book for the whole period, in the order of their names.
+// The berths that the boat could book for the whole period, with the most suitable first.
 pub fn State.vacancies(
   self,
   viewer: Viewer,
@@ -85,11 +85,43 @@ pub fn State.vacancies(
   period: Period,
   now: Moment,
 ) -> List<(BerthName, Berth)> {
+  claim succeeds
+    == ((viewer.rank == Role.visitor.rank or viewer.rank == Role.harbormaster.rank)
+      and period.is_open(@today(now)))
+  claim if succeeds {
+    every item in result {
+      @is_vacant(item.0, boat, period) and @berths.row(item.0) == some(item.1)
+    }
+  }
+
+  claim if succeeds {
+    every name: BerthName {
+      if @is_vacant(name, boat, period) {
+        any item in result { item.0 == name }
+      }
+    }
+  }
+
+  claim if succeeds {
+    every at in 1..result.size { is_offered_before(result[at - 1], result[at]) }
+  }
+
   if not viewer.has_role(:harbormaster) { viewer.require_role(:visitor) }
   period.require_open(@today(now))
-  @berths.all().to_list().filter(((name, berth)) => {
+  vacant = @berths.all().to_list().filter(((name, berth)) => {
     fit.misfit(boat, berth.space) is none and @is_free(name, period)
   })
+
+  vacant.sorted_by(((name, berth)) => (berth.space.rank(), name[..]))
+}
+
+// The ranking that README.md promises.
+spec fn is_offered_before(one: (BerthName, Berth), other: (BerthName, Berth)) -> Bool {
+  (a, b) = (one.1.space, other.1.space)
+  if a.length != b.length { return a.length < b.length }
+  if a.width != b.width { return a.width < b.width }
+  if a.depth != b.depth { return a.depth < b.depth }
+  one.0 <= other.0
 }
 
 // ## Stays

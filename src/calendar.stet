@@ -44,9 +44,11 @@ pub fn Period.has(self, night: Day) -> Bool { @from <= night < @until }
 // Three years. Each released night is a stored row, so this limits what one holder can store.
 const max_days_ahead = 1096
 
-// Fails unless these nights can still be released, booked or taken back.
+// Whether these nights can still be released, booked or taken back, as README.md has it.
+pub spec fn Period.is_open(self, today: Day) -> Bool { today <= @from and @until <= today + 1096 }
+
 pub fn Period.require_open(self, today: Day) {
-  claim succeeds == (today <= @from and @until <= today + 1096)
+  claim succeeds == @is_open(today)
 
   if @from < today {
     fail error.bad_request("The first night has passed.", code: "in_the_past")

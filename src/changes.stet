@@ -170,6 +170,16 @@ pub fn State.book(
   boat: Boat,
   period: Period,
 ) -> (Text, Stay) {
+  // The rules would all hold if every booking were refused, so this says exactly when one is.
+  claim succeeds
+    == (tx.role == Role.visitor.rank
+      and period.is_open((old self).today(tx.now))
+      and (old self).is_vacant(name, boat.size, period))
+  claim if succeeds {
+    result.1 == Stay { visitor: tx.user_id, berth: name, boat, period }
+      and @stays.row(result.0) == some(result.1)
+  }
+
   writer_for(tx).require_role(:visitor)
   @require_bookable(name, boat.size, period, @today(tx.now))
   id = tx.new_id()
@@ -180,13 +190,7 @@ pub fn State.book(
 }
 
 fn State.require_bookable(self, name: BerthName, boat: BoatSize, period: Period, today: Day) {
-  // The rules would all hold if every booking were refused, so this says exactly when one is.
-  claim succeeds
-    == (today <= period.from
-      and period.until <= today + 1096
-      and @berths.row(name) is some(wanted)
-      and fit.fits(boat, wanted.space)
-      and every day in period.from..period.until { @nights.row((name, day)) == some(:free) })
+  claim succeeds == (period.is_open(today) and @is_vacant(name, boat, period))
 
   period.require_open(today)
   berth = error.found(@berths.get(name))

@@ -195,6 +195,14 @@ fn State.is_all(self, name: BerthName, period: Period, night: Night) -> Bool {
 
 fn State.is_free(self, name: BerthName, period: Period) -> Bool { @is_all(name, period, :free) }
 
+// The boat fits this berth, which is released and unbooked on every night. A search and a booking
+// are each proved to go by this, so they can't disagree.
+spec fn State.is_vacant(self, name: BerthName, boat: BoatSize, period: Period) -> Bool {
+  @berths.row(name) is some(berth)
+    and fit.fits(boat, berth.space)
+    and every day in period.from..period.until { @nights.row((name, day)) == some(:free) }
+}
+
 // Whether the boat of each active stay in this berth would fit `space`.
 fn State.confirmed_boats_fit(self, name: BerthName, space: Space, today: Day) -> Bool {
   claim result == every id: Text {

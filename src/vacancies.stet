@@ -26,10 +26,7 @@ fn search(caller: SignedIn<Text>, request: Request, wanted: Search) -> Vacancies
   boat = BoatSize { length: wanted.length_m, beam: wanted.beam_m, draft: wanted.draft_m }
   now = Clock.now()
   found = database.read(request, state => state.vacancies(viewer_for(caller), boat, period, now))
-
-  // The sort is stable, so berths of one size stay in the order of their names.
-  ranked = found.sorted_by(((_, berth)) => berth.space.rank())
-  items = ranked.map(((name, berth)) => Vacancy {
+  items = found.map(((name, berth)) => Vacancy {
     berth: name,
     length_m: berth.space.length,
     width_m: berth.space.width,
