@@ -101,11 +101,14 @@ limit of 10,000 stays for a visitor.
 It's proved that a search finds exactly the berths that a booking would accept at that moment, in
 the order above.
 
+It's proved exactly when a release, a take-back, a booking, a cancellation or a remeasuring is
+refused, so a fair one never is.
+
 It's also proved that the functions which look up and list stays give nobody but the harbormaster
 another person's stay. That no reply leaks one in some other way is only tested.
 
 These are **only tested**:
-- That a fair request is accepted, and that its reply shows what was saved.
+- That any other fair request is accepted, and that a reply shows what was saved.
 - Sign-in, who may see berths and people, and turning dates and time zones into nights.
 - That requests which arrive together take effect one at a time, and that what was acknowledged
   survives a crash, a power loss or a full disk.

@@ -51,6 +51,12 @@ pub fn State.add_berth(edit self, tx: Tx, name: BerthName, take berth: Berth) {
 }
 
 pub fn State.remeasure(edit self, tx: Tx, name: BerthName, space: Space) -> Berth {
+  claim succeeds
+    == (tx.role == Role.harbormaster.rank
+      and (old self).berths.row(name) is not none
+      and (old self).confirmed_boats_fit(name, space, (old self).today(tx.now)))
+  claim if succeeds { @berths.row(name) == some(result) and result.space == space }
+
   writer_for(tx).require_role(:harbormaster)
   berth = Berth { ..error.found(@berths.get(name)), space }
   today = @close_past(tx.now)
@@ -92,8 +98,13 @@ fn State.require_holder(self, id: Str) {
 
 // ## Nights
 
+spec fn State.is_held_by(self, name: BerthName, user: Str) -> Bool {
+  @berths.row(name) is some(berth) and berth.holder == user
+}
+
 // Nights that are already released stay as they are, whether they're free or booked.
 pub fn State.release(edit self, tx: Tx, name: BerthName, period: Period) {
+  claim succeeds == (@is_held_by(name, tx.user_id) and period.is_open((old self).today(tx.now)))
   claim if succeeds {
     is_released((old self).nights, @nights, name, period.from, period.until)
   }
@@ -115,6 +126,11 @@ spec fn is_released(before: Nights, after: Nights, name: BerthName, from: Int, u
 
 // Takes back all of the period's released nights, or none if any of them is booked.
 pub fn State.take_back(edit self, tx: Tx, name: BerthName, period: Period) {
+  claim succeeds
+    == (@is_held_by(name, tx.user_id)
+      and period.is_open((old self).today(tx.now))
+      and (old self).is_unbooked(name, period))
+
   claim if succeeds {
     is_set((old self).nights, @nights, name, period.from, period.until, none)
   }
@@ -125,10 +141,13 @@ pub fn State.take_back(edit self, tx: Tx, name: BerthName, period: Period) {
   set_nights(edit @nights, name, period, none)
 }
 
+spec fn State.is_unbooked(self, name: BerthName, period: Period) -> Bool {
+  every day in period.from..period.until { @nights.row((name, day)) is not some(:booked(_)) }
+}
+
 fn State.require_unbooked(self, name: BerthName, period: Period) {
   // Only a booked night stops a holder from coming home.
-  claim succeeds
-    == every day in period.from..period.until { @nights.row((name, day)) is not some(:booked(_)) }
+  claim succeeds == @is_unbooked(name, period)
 
   for day in period.from..period.until {
     if @nights.get((name, day)) is some(:booked(_)) {
@@ -207,6 +226,15 @@ fn State.require_bookable(self, name: BerthName, boat: BoatSize, period: Period,
 
 // Frees the stay's nights from tonight on, so it also serves a visitor who leaves early.
 pub fn State.cancel(edit self, tx: Tx, id: Str) -> Stay {
+  claim succeeds
+    == ((old self).stays.row(id) is some(was)
+      and (was.visitor == tx.user_id or tx.role == Role.harbormaster.rank)
+      and was.cancellation is none
+      and (old self).today(tx.now) < was.period.until)
+  claim if succeeds {
+    @stays.row(id) == some(result) and result.cancellation is not none
+  }
+
   writer = writer_for(tx)
   var stay = @stay(writer, id)  // Those who may see a stay are those who may cancel it.
   today = @close_past(tx.now)

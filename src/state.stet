@@ -77,6 +77,13 @@ pub data Stay {
 
 // Whether the stay has its berth on this night. Canceling doesn't give up the nights that are past.
 fn Stay.holds(self, night: Day) -> Bool {
+  // Most other claims are in terms of this, so a slip here would change what they all mean. A boat
+  // has its berth from the day it arrives, and not on the night of the day it leaves.
+  claim if @cancellation is none { result == (@period.from <= night < @period.until) }
+  claim if @cancellation is some(canceled) {
+    result == (@period.from <= night < min(@period.until, canceled.on))
+  }
+
   @period.has(night) and not (@cancellation is some(cancellation) and cancellation.on <= night)
 }
 
