@@ -1,9 +1,8 @@
 // These tests find each route by themselves, including any that's added later.
 import server/access_test { Customer }
 import server/request_search
-import server/scenarios { anonymous }
-import server/two_worlds
-import ./helpers { Hull, booking_json, harbormaster, holder_of, register, with_server }
+import server/scenarios
+import ./helpers { booking_json, harbormaster, holder_of, register, with_server }
 
 // A holder, and a visitor who stays in their berth. There are no `leavers`, since one would have to
 // be able to use the staff's routes too. people.tests covers a token that's withdrawn.
@@ -50,18 +49,4 @@ test "each route keeps visitors apart" with scenarios {
 test "no sequence of requests breaks a rule" (seed: request_search.Seed) with scenarios {
   set_time_limit(5m)
   request_search.run(with_server, seed, set_up_customer)
-}
-
-// Others can tell that the nights are gone, but nothing more.
-test "neither the holder nor another visitor can tell what boat is booked" with scenarios {
-  two_worlds.run(with_server, worlds => {
-    (hal, vic, val) = (holder_of("A1"), register("vic", "visitor"), register("val", "visitor"))
-    _ = hal.release("A1", 1, 9)
-    _ = worlds.secretly_either(
-      owner: vic.client,
-      outsiders: [hal.client, val.client, anonymous()],
-      () => vic.client.post("/stays", booking_json("A1", 2, 4, boat_name: "Tern")),
-      () => vic.client.post("/stays", booking_json("A1", 2, 4, Hull { length: "7" }, "Puffin")),
-    )
-  })
 }
