@@ -105,7 +105,8 @@ It's proved exactly when a release, a take-back, a booking, a cancellation or a 
 refused, so a fair one never is.
 
 It's also proved that the functions which look up and list stays give nobody but the harbormaster
-another person's stay. That no reply leaks one in some other way is only tested.
+another person's stay, and that no answer but that list depends on one (src/privacy.stet). That the
+list, or the way a reply is written, doesn't leak one is only tested.
 
 These are **only tested**:
 - That any other fair request is accepted, and that a reply shows what was saved.

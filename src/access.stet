@@ -65,6 +65,16 @@ fn State.require_own_berth(self, viewer: Viewer, name: BerthName) {
   }
 }
 
+// A night as it's shown, without the id of the stay that has it.
+pub type NightStatus = free | booked
+
+fn status_of(night: Night) -> NightStatus {
+  match night {
+    :free => :free
+    :booked(_) => :booked
+  }
+}
+
 // The berth's released nights, from `first` on.
 pub fn State.nights_page(
   self,
@@ -72,9 +82,14 @@ pub fn State.nights_page(
   name: BerthName,
   first: Day,
   paging: Paging,
-) -> store.Page<((BerthName, Day), Night)> {
+) -> store.Page<(Day, NightStatus)> {
   _ = @berth(viewer, name)
-  paging.page_of(@nights.all().under(name).from((name, first)))
+  nights = @nights.all().under(name).from((name, first))
+  nights.page<(Day, NightStatus)>(
+    paging.cursor,
+    paging.limit,
+    ((_, day), night) => (day, status_of(night)),
+  )
 }
 
 // The berths that the boat could book for the whole period, with the most suitable first.

@@ -5,7 +5,7 @@ import server/http { Request, Response, SignedIn }
 import server/verbs { Verbs }
 import ./calendar { date_of, Period }
 import ./paging { Listing, Paging }
-import ./state { BerthName, database, Night, viewer_for }
+import ./state { BerthName, database, NightStatus, viewer_for }
 
 pub fn add_routes(edit router: http.Router<Text>) {
   router.write("POST /berths/:name/release", release)
@@ -32,16 +32,7 @@ fn take_back(caller: SignedIn<Text>, request: Request, name: BerthName, dates: D
   })
 }
 
-type NightStatus = free | booked
-
 data NightView is Json { date: time.Date, status: NightStatus }
-
-fn status_of(night: Night) -> NightStatus {
-  match night {
-    :free => :free
-    :booked(_) => :booked
-  }
-}
 
 // The list starts from today unless `from` is given.
 data Since is http.Query { from: time.Date? }
@@ -59,10 +50,6 @@ fn list(
     state.nights_page(viewer_for(caller), name, first, paging)
   })
 
-  items = page.items.map((((_, day), night)) => NightView {
-    date: date_of(day),
-    status: status_of(night),
-  })
-
+  items = page.items.map(((day, status)) => NightView { date: date_of(day), status })
   Listing { items, next: page.next }
 }

@@ -1,7 +1,7 @@
 // The stored data. Its tables are private to this module, which has three more parts: access.stet
 // says who may see what, changes.stet has each change that can be made, and rules.stet has what
 // every change must keep true.
-part access, changes, rules
+part access, changes, privacy, rules
 
 import error
 import server/http

@@ -1,0 +1,72 @@
+// Proves that what someone is told doesn't depend on another visitor's stay. Nothing calls this
+// code. A proof can't compare two walks of an index, so `stays_page` isn't here, and has a claim of
+// its own.
+part of state
+
+// What a holder or a visitor can ask. Add a case for each new function that answers them.
+pub type Question =
+  | berth(BerthName)
+  | berths(Paging)
+  | nights(BerthName, Day, Paging)
+  | vacancies(BoatSize, Period)
+  | stay(Text)
+  | release(BerthName, Period)
+  | take_back(BerthName, Period)
+  | book(BerthName, BoatSize, Period)
+  | cancel(Text)
+
+type Outcome<T> = replied(T) | refused(error.Error)
+
+fn outcome<T>(ask: fn() -> T fails error.Error) -> Outcome<T> {
+  :replied(ask() catch refusal { return :refused(refusal) })
+}
+
+// Whether `ask` gets the same answer, or the same refusal, in both states.
+fn agree<T>(
+  edit one: State,
+  edit other: State,
+  ask: fn(edit State) -> T fails error.Error,
+) -> ProofOnly<Bool> {
+  in_one = outcome(() => ask(edit one))
+  in_other = outcome(() => ask(edit other))
+  proof_only(identical(in_one, in_other))
+}
+
+// Adding, rewriting or removing someone else's stay changes no answer, for anyone but the
+// harbormaster. Which nights are booked is left as it is, since that isn't a secret.
+pub fn others_stays_change_no_answer(
+  edit one: State,
+  tx: Tx,
+  question: Question,
+  id: Str,
+  other_stay: Stay?,
+) -> ProofOnly<Bool> fails nothing {
+  claim result
+
+  // This doesn't call `may_see_stay`, or a slip there would change the claim along with the code.
+  is_own = one.stays.get(id)?.visitor == tx.user_id or other_stay?.visitor == tx.user_id
+  if is_own or tx.role == Role.harbormaster.rank { return proof_only(true) }
+
+  var other = copy one
+  if other_stay is some(stay) { other.stays.put(id, stay) } else { other.stays.remove(id) }
+
+  viewer = writer_for(tx)
+  match question {
+    :berth(name) => agree(edit one, edit other, state => state.berth(viewer, name))
+    :berths(paging) => agree(edit one, edit other, state => state.berths_page(viewer, paging))
+    :nights(name, first, paging) =>
+      agree(edit one, edit other, state => state.nights_page(viewer, name, first, paging))
+    :vacancies(boat, period) =>
+      agree(edit one, edit other, state => state.vacancies(viewer, boat, period, tx.now))
+    :stay(asked) => agree(edit one, edit other, state => state.stay(viewer, asked))
+    :release(name, period) => agree(edit one, edit other, state => state.release(tx, name, period))
+    :take_back(name, period) =>
+      agree(edit one, edit other, state => state.take_back(tx, name, period))
+    :book(name, boat, period) => agree(
+      edit one,
+      edit other,
+      state => state.require_bookable(name, boat, period, state.today(tx.now)),
+    )
+    :cancel(asked) => agree(edit one, edit other, state => state.cancel(tx, asked))
+  }
+}
