@@ -1,5 +1,10 @@
-import server/scenarios { anonymous, as_user, count_writes_containing, kill, start }
-import ./helpers { harbormaster, register, with_server, with_token }
+import tasks
+import server/scenarios {
+  anonymous, as_user, count_writes_containing, kill, Reply, set_disk_fault, start, wait,
+}
+import ./helpers {
+  chart, harbormaster, holder_of, refusal, register, User, with_server, with_token,
+}
 
 const new_visitor = `{"name":"Vera","role":"visitor"}`
 
@@ -47,6 +52,56 @@ test "a token stops working once it's replaced or withdrawn" with scenarios {
     expect replaced.get("/people").status() == 401
     expect harbormaster().get("/people").json_at("items.0.has_token") == "false"
     expect harbormaster().post("/people/nobody/token", "").status() == 404
+  })
+}
+
+type Revocation = withdraw | replace
+
+// The disk is slow, so `write` signs in while the old token still works, and then waits behind the
+// change that revokes it.
+fn write_during(revocation: Revocation, user: User, write: concurrent fn() -> Reply) -> Reply {
+  path = "/people/{user.id}/token"
+  set_disk_fault(:slow(2s))
+  (revoked, written) = tasks.all(
+    () => match revocation {
+      :withdraw => harbormaster().delete(path).status() == 204
+      :replace => harbormaster().post(path, "").status() == 201
+    },
+    () => {
+      wait(1s)
+      write()
+    },
+  )
+
+  set_disk_fault(:ok)
+  expect revoked
+  written
+}
+
+// Sign-in refuses with another code, so `token_withdrawn` shows that the write got past it.
+test "a write that's waiting when its token is withdrawn or replaced saves nothing" with scenarios {
+  revocation = each(Revocation.all)
+  with_server(() => {
+    (hal, vic, val) = (holder_of("A1"), register("vic", "visitor"), register("val", "visitor"))
+    _ = hal.release("A1", 1, 6)
+    vals = val.book("A1", 1, 2).text_at("id")
+
+    expect refusal(write_during(revocation, vic, () => vic.book("A1", 2, 4)))
+      == "401 token_withdrawn"
+    expect refusal(write_during(revocation, val, () => val.cancel(vals))) == "401 token_withdrawn"
+    expect refusal(write_during(revocation, hal, () => hal.take_back("A1", 4, 6)))
+      == "401 token_withdrawn"
+    expect chart("A1") == "Xoooo"
+    expect harbormaster().get("/stays").int_at("items.size") == 1
+  })
+}
+
+test "a write that's waiting when someone else's token is withdrawn is saved" with scenarios {
+  with_server(() => {
+    (hal, vic) = (holder_of("A1"), register("vic", "visitor"))
+    _ = hal.release("A1", 1, 6)
+    expect write_during(:withdraw, hal, () => vic.book("A1", 2, 4)).status() == 201
+    expect chart("A1") == "oXXoo"
   })
 }
 
