@@ -2,7 +2,9 @@
 // server's code.
 import json
 import server/scenarios { day, kill, move_clock, start }
-import ./helpers { chart, column, harbormaster, holder_of, Hull, register, User, with_server }
+import ./helpers {
+  chart, column, harbormaster, holder_of, Hull, march, register, set_time_zone, User, with_server,
+}
 
 // Few values, so that actions often meet. They're counted from today, so that a long run doesn't
 // end up asking only about the past.
@@ -28,6 +30,8 @@ type Action =
   | remeasure(Which, is_deep: Bool)
   | hand_over(Which)
   | next_day
+  | set_clock_back
+  | switch_time_zone
   | crash
 
 type Actions = List<Action> where 40 <= it.size <= 60
@@ -41,14 +45,28 @@ data ModelBerth {
 }
 
 data ModelStay { id: Text, berth: Which, is_deep: Bool, nights: List<Int> }
-data Model { today: Int = 1, berths: List<ModelBerth>, stays: List<ModelStay> = [] }
+
+// It's always morning in UTC, and so still the day before in Etc/GMT+12.
+data Model {
+  utc_day: Int = 1,
+  is_west: Bool = false,
+  final_day: Int = 0,
+  berths: List<ModelBerth>,
+  stays: List<ModelStay> = [],
+}
+
+fn Model.local_day(self) -> Int {
+  if @is_west { @utc_day - 1 } else { @utc_day }
+}
+
+fn Model.today(self) -> Int { max(@local_day(), @final_day) }
 
 fn Model.boats_in(self, berth: Which, night: Int) -> Int {
   @stays.count(stay => stay.berth == berth and stay.nights.has(night))
 }
 
 fn Model.has_nights_left(self, stay: ModelStay) -> Bool {
-  stay.nights.any(night => night >= @today)
+  stay.nights.any(night => night >= @today())
 }
 
 fn Model.can_book(self, berth: Which, dates: Dates, is_deep: Bool) -> Bool {
@@ -60,7 +78,7 @@ fn Model.can_book(self, berth: Which, dates: Dates, is_deep: Bool) -> Bool {
 
 // The status of a request about these dates.
 fn Model.status(self, dates: Dates, is_allowed: Bool, success: Int) -> Int {
-  if dates.first < @today { 400 } else if is_allowed { success } else { 409 }
+  if dates.first < @today() { 400 } else if is_allowed { success } else { 409 }
 }
 
 fn Model.chart(self, berth: Which) -> Text {
@@ -79,14 +97,14 @@ fn Model.chart(self, berth: Which) -> Text {
 fn Model.play(edit self, action: Action, holders: [User], visitor: User) {
   match action {
     :release(berth, plan) => {
-      dates = plan.dates(@today)
+      dates = plan.dates(@today())
       status =
         holders[@berths[berth].holder].release(names[berth], dates.first, dates.until()).status()
       expect status == @status(dates, true, 204)
       if status == 204 { @berths[berth].released.extend(dates.all()) }
     }
     :take_back(berth, plan) => {
-      dates = plan.dates(@today)
+      dates = plan.dates(@today())
       status =
         holders[@berths[berth].holder].take_back(names[berth], dates.first, dates.until()).status()
       expect status == @status(dates, dates.all().all(night => @boats_in(berth, night) == 0), 204)
@@ -95,9 +113,9 @@ fn Model.play(edit self, action: Action, holders: [User], visitor: User) {
       }
     }
     :book(berth, plan, is_deep) => {
-      dates = plan.dates(@today)
+      dates = plan.dates(@today())
       hull = Hull { draft: if is_deep { "2.2" } else { "1.2" } }
-      if dates.first >= @today {
+      if dates.first >= @today() {
         offered = column(visitor.search(dates.first, dates.until(), hull), "berth")
         expect offered.has(names[berth]) == @can_book(berth, dates, is_deep)
       }
@@ -109,9 +127,10 @@ fn Model.play(edit self, action: Action, holders: [User], visitor: User) {
       }
     }
     :cancel(choice) => if not @stays.is_empty() {
-      (at, today) = (@stays.size - 1 - Int(choice) % @stays.size, @today)
-      expect visitor.cancel(@stays[at].id).status()
-        == if @has_nights_left(@stays[at]) { 200 } else { 409 }
+      (at, today) = (@stays.size - 1 - Int(choice) % @stays.size, @today())
+      status = visitor.cancel(@stays[at].id).status()
+      expect status == if @has_nights_left(@stays[at]) { 200 } else { 409 }
+      if status == 200 { @final_day = today }
       @stays[at].nights.retain(night => night < today)
     }
     :remeasure(berth, is_deep) => {
@@ -120,22 +139,36 @@ fn Model.play(edit self, action: Action, holders: [User], visitor: User) {
       would_ground = not is_deep
         and @stays.any(stay => stay.berth == berth and stay.is_deep and @has_nights_left(stay))
       expect status == if would_ground { 409 } else { 200 }
-      if status == 200 { @berths[berth].is_deep = is_deep }
+      if status == 200 {
+        @berths[berth].is_deep = is_deep
+        @final_day = @today()
+      }
     }
     :hand_over(berth) => {
-      (next, today) = (1 - @berths[berth].holder, @today)
+      (next, today) = (1 - @berths[berth].holder, @today())
       body = json.object().put("holder", holders[next].id).finish()
       status = harbormaster().put("/berths/{names[berth]}/holder", body).status()
       is_booked = @stays.any(stay => stay.berth == berth and @has_nights_left(stay))
       expect status == if is_booked { 409 } else { 200 }
       if status == 200 {
+        @final_day = today
         @berths[berth].holder = next
         @berths[berth].released.retain(night => night < today)
       }
     }
     :next_day => {
       move_clock(day)
-      @today += 1
+      @utc_day += 1
+    }
+
+    // A chart starts on March 1, so the date goes back no further than that.
+    :set_clock_back => if @local_day() > 1 {
+      move_clock(-day)
+      @utc_day -= 1
+    }
+    :switch_time_zone => if @is_west or @local_day() > 1 {
+      @is_west = not @is_west
+      expect set_time_zone(if @is_west { "Etc/GMT+12" } else { "UTC" }).status() == 200
     }
     :crash => {
       kill()
@@ -154,6 +187,7 @@ test "the server agrees with a plain model of the marina" (actions: Actions) wit
     for action in actions {
       model.play(action, holders, visitor)
       for berth in 0..2 { expect chart(names[berth]) == model.chart(berth) }
+      expect visitor.client.get("/marina").text_at("today") == "{march(model.today())}"
     }
   })
 }
