@@ -107,6 +107,11 @@ test "a confirmed visitor isn't put out" {
   too_small = "a berth is never removed, or made too small for a confirmed boat"
   expect broken_rule("boss", :harbormaster, state => change_berth(edit state, "hal", shallow))
     == too_small
+  expect broken_rule("boss", :harbormaster, state => {
+    state.berths.remove("A1")
+    state.nights.clear()
+    state.stays.clear()
+  }) == too_small
 }
 
 test "a stay is only canceled by its visitor or the harbormaster, and from today" {

@@ -1,3 +1,4 @@
+import tasks
 import server/scenarios { day, move_clock }
 import ./helpers {
   berth_json, chart, hand_over, harbormaster, holder_of, refusal, register, set_depth,
@@ -96,5 +97,40 @@ test "a berth changes hands only when nobody is booked, and without its releases
     expect hand_over("A1", hope).text_at("holder") == hope.id
     expect chart("A1") == "XX" and chart("A10") == "ooo"
     expect hal.release("A1", 3, 5).status() == 404 and hope.release("A1", 3, 5).status() == 204
+  })
+}
+
+test "when a booking and a smaller measurement come together, exactly one succeeds" with scenarios {
+  with_server(() => {
+    _ = holder_of("A1").release("A1", 1, 4)
+    vic = register("vic", "visitor")
+    (booked, measured) = simulate(only: [], () => {
+      tasks.all(() => vic.book("A1", 1, 3).status(), () => set_depth("A1", "1").status())
+    })
+
+    depth = harbormaster().get("/berths/A1").json_at("depth_m")
+    expect [(201, 409, "XXo", "2.50"), (409, 200, "ooo", "1.00")].has(
+      (booked, measured, chart("A1"), depth)
+    )
+  })
+}
+
+test "a release or a booking that comes with a handover doesn't reach the new holder"
+    with scenarios {
+  with_server(() => {
+    (hal, hope, vic) = (holder_of("A1"), register("hope", "holder"), register("vic", "visitor"))
+    _ = hal.release("A1", 1, 3)
+    (released, booked, handed_over) = simulate(
+      only: [],
+      () => tasks.all(
+        () => hal.release("A1", 3, 5).status(),
+        () => vic.book("A1", 1, 2).status(),
+        () => hand_over("A1", hope).status(),
+      ),
+    )
+
+    expect [(204, 201, 409, "Xooo"), (204, 409, 200, ""), (404, 409, 200, "")].has(
+      (released, booked, handed_over, chart("A1"))
+    )
   })
 }

@@ -50,3 +50,23 @@ test "whatever fails, a confirmed stay is kept, and a retry neither doubles it n
     expect chart("A1") == if retries[0].status() == 201 { "XXoXX" } else { "oXXXX" }
   })
 }
+
+test "whatever fails, a canceled stay's nights go to the next visitor only once it's canceled"
+    with scenarios {
+  with_server(() => {
+    _ = holder_of("A1").release("A1", 1, 4)
+    (vic, val) = (register("vic", "visitor"), register("val", "visitor"))
+    id = vic.book("A1", 1, 3).text_at("id")
+    (canceled, booked) = simulate(() => tasks.all(() => vic.cancel(id), () => val.book("A1", 2, 4)))
+
+    power_loss()
+    start([])
+    vics = vic.client.get("/stays/{id}").text_at("status")
+    vals = val.client.get("/stays").int_at("items.size")
+    expect [("confirmed", 0, "XXo"), ("canceled", 0, "ooo"), ("canceled", 1, "oXX")].has(
+      (vics, vals, chart("A1"))
+    )
+    if canceled.end is :status(200) { expect vics == "canceled" }
+    if booked.end is :status(201) { expect vals == 1 }
+  })
+}
