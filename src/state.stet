@@ -88,7 +88,11 @@ fn Stay.holds(self, night: Day) -> Bool {
 }
 
 // Whether the stay holds tonight, or any later night.
-fn Stay.is_active(self, today: Day) -> Bool { @holds(max(today, @period.from)) }
+fn Stay.is_active(self, today: Day) -> Bool {
+  claim result == any night: Day { today <= night and @holds(night) }
+
+  @holds(max(today, @period.from))
+}
 
 data StayIndexes { visitor: store.Index<Text>, berth: store.Index<BerthName> }
 
