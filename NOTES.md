@@ -39,5 +39,6 @@
 - Releasing a night twice, or taking back one that isn't released, succeeds and changes nothing.
 - The harbormaster can't release, take back or book nights.
 - A visitor isn't told whose berth it is, or whether a night that isn't free is booked or unreleased.
-- Withdrawing someone's token leaves their releases and stays in force.
+- Withdrawing someone's token leaves their releases and stays in force. A write of theirs that's
+  still waiting gets 401 `token_withdrawn`, as it does if the token is replaced.
 - A visitor's 10,000 stays include those that are canceled or over.

@@ -85,31 +85,45 @@ marina's rules give 409 with `does_not_fit`, `not_free`, `would_evict`, `would_n
 `already_canceled`, `stay_over` or `name_taken`.
 
 ## What's proved, and what's tested
-These are **proved** of every change that any route can save. The proofs trust sign-in and the
-store, and hold however the clock or the time zone moves.
-- A boat is only confirmed in a berth that it fits, with the clearances above, and no new
-  measurement leaves it a night to come in one that it doesn't.
-- A stay only takes nights that were released and free, and only the berth's holder releases one.
+These are **proved** of every change that any route can save, however the clock or the time zone
+moves (src/rules.stet):
+- A boat is only confirmed in a berth that it fits, with the clearances above, and it never has a
+  night to come in one that it doesn't.
+- A stay only takes nights that were released and free, and each released night to come was released
+  by the berth's present holder.
 - No two stays hold one berth on the same night.
 - A stay keeps its nights unless its visitor or the harbormaster cancels it.
 - Only the holder takes nights back, unless the berth changes hands. Only the harbormaster changes
   berths, people or the time zone.
+- No change touches a night that's past, and the date never goes back before that of the last
+  remeasuring, handover or cancellation.
 
-The rules behind these (src/rules.stet) are also checked as each change is saved, and so is the
-limit of 10,000 stays for a visitor.
+These are **proved** of the functions that the routes call:
+- A search finds exactly the berths that a visitor's booking would be accepted in at that moment,
+  in the order above.
+- A release, a take-back, a booking, a cancellation or a remeasuring is only refused for the reasons
+  on this page: it's the wrong caller, berth or stay, or the dates, the fit or the nights rule it out.
+- Nobody but the harbormaster is given another person's stay.
+- Beyond which nights are booked, another person's stay makes no difference to what a holder or a
+  visitor is told about a berth, its nights, a search or a single stay, or to why their write is
+  refused (src/privacy.stet).
 
-It's proved that a search finds exactly the berths that a booking would accept at that moment, in
-the order above.
+**Where the proofs stop:**
+- They trust sign-in and the store. They don't cover how a route reads a request or writes its reply.
+- They start from an empty marina. Data from before the date was made final (see "The past") is only
+  covered against the date going back from its next remeasuring, handover or cancellation on.
+- Times aren't secret. An id shows when it was made, and sorts after the one before. So a visitor
+  can tell that somebody booked or was registered in the same millisecond as they did. If the clock
+  or the time zone goes back, an id or the marina's date can show when the last such change was.
 
-It's proved exactly when a release, a take-back, a booking, a cancellation or a remeasuring is
-refused, so a fair one never is.
-
-It's also proved that the functions which look up and list stays give nobody but the harbormaster
-another person's stay, and that no answer but that list depends on one (src/privacy.stet). That the
-list, or the way a reply is written, doesn't leak one is only tested.
+These are **checked as each change is saved:** the rules in src/rules.stet about the rows that it
+edits, the limit of 10,000 stays for a visitor, which can refuse a booking that a search offered,
+and that the caller's token hasn't been withdrawn.
 
 These are **only tested**:
 - That any other fair request is accepted, and that a reply shows what was saved.
+- That the list of stays and the replies as they're sent don't give away another visitor's boat,
+  who they are, or a stay that they canceled.
 - Sign-in, who may see berths and people, and turning dates and time zones into nights.
 - That requests which arrive together take effect one at a time, and that what was acknowledged
   survives a crash, a power loss or a full disk.

@@ -1,6 +1,6 @@
-// The stored data. Its tables are private to this module, which has three more parts: access.stet
-// says who may see what, changes.stet has each change that can be made, and rules.stet has what
-// every change must keep true.
+// The stored data. Its tables are private to this module, which has four more parts: access.stet
+// says who may see what, changes.stet has each change that can be made, rules.stet has what every
+// change must keep true, and privacy.stet proves that stays are private.
 part access, changes, privacy, rules
 
 import error
