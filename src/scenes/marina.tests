@@ -113,3 +113,18 @@ test "a wrong date can be put right, if nothing has relied on it" with scenarios
     expect hal.release("A1", 0, 1).status() == 204 and vic.book("A1", 0, 1).status() == 201
   })
 }
+
+test "a holder can take back all that they released, even once the date has gone back"
+    with scenarios {
+  mover = each(Mover.all)
+  with_server(() => {
+    hal = holder_of("A1")
+    expect hal.release("A1", 1, 1097).status() == 204
+    mover.go_back()
+    expect hal.take_back("A1", 1, 1097).status() == 204
+
+    mover.go_forward()
+    expect refusal(register("vic", "visitor").book("A1", 1096, 1097)) == "409 not_free"
+    expect chart("A1") == ""
+  })
+}
