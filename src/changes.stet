@@ -126,9 +126,10 @@ spec fn is_released(before: Nights, after: Nights, name: BerthName, from: Int, u
 
 // Takes back all of the period's released nights, or none if any of them is booked.
 pub fn State.take_back(edit self, tx: Tx, name: BerthName, period: Period) {
+  // Only a confirmed visitor keeps a holder from a night that's still to come.
   claim succeeds
     == (@is_held_by(name, tx.user_id)
-      and period.is_open((old self).today(tx.now))
+      and (old self).today(tx.now) <= period.from
       and (old self).is_unbooked(name, period))
 
   claim if succeeds {
