@@ -37,9 +37,9 @@ The holder can't come home on the 5th (409 `would_evict`), but can on the 6th:
 
 ## How the desk works
 - **Nights.** A night goes by the date on which it begins, and a period doesn't include the night of
-  its last date. So one boat may arrive on the day that another leaves. Nights can be released,
-  booked and taken back from tonight to three years (1,096 nights) ahead, by the date in the
-  marina's time zone. That's UTC until the harbormaster sets it.
+  its last date. So one boat may arrive on the day that another leaves. Nights can be released
+  and booked from tonight to three years (1,096 nights) ahead, by the date in the marina's time
+  zone. That's UTC until the harbormaster sets it.
 - **The past.** Remeasuring a berth, handing it over or canceling a stay makes that day's date final.
   If a new time zone or the machine's clock then gives an earlier one, the marina keeps its date
   until the clocks catch up.
@@ -48,6 +48,7 @@ The holder can't come home on the 5th (409 `would_evict`), but can on the 6th:
 - **Ranking.** The shortest suitable berth comes first, then the narrowest, then the shallowest,
   which leaves large berths for the boats that need them. Ties go by name.
 - **Early returns.** A holder takes back all the nights that they ask for, or none if one is booked.
+  They may ask for any nights from tonight on, however far ahead.
 - **Cancellations.** The visitor or the harbormaster may cancel a stay until the day before its
   departure. Its nights from tonight on are then free for others. Its `status` goes from `confirmed`
   to `canceled`, or to `cut_short` if its first night has passed.

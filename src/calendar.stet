@@ -41,19 +41,24 @@ pub fn Period.between(from: time.Date, until: time.Date) -> Period {
 
 pub fn Period.has(self, night: Day) -> Bool { @from <= night < @until }
 
+pub fn Period.require_to_come(self, today: Day) {
+  claim succeeds == (today <= @from)
+
+  if @from < today {
+    fail error.bad_request("The first night has passed.", code: "in_the_past")
+  }
+}
+
 // Three years. Each released night is a stored row, so this limits what one holder can store.
 const max_days_ahead = 1096
 
-// Whether these nights can still be released, booked or taken back, as README.md has it.
+// Whether these nights can still be released or booked, as README.md has it.
 pub spec fn Period.is_open(self, today: Day) -> Bool { today <= @from and @until <= today + 1096 }
 
 pub fn Period.require_open(self, today: Day) {
   claim succeeds == @is_open(today)
 
-  if @from < today {
-    fail error.bad_request("The first night has passed.", code: "in_the_past")
-  }
-
+  @require_to_come(today)
   if @until > today + max_days_ahead {
     fail error.bad_request("The last night is over three years away.", code: "too_far_ahead")
   }

@@ -124,7 +124,8 @@ spec fn is_released(before: Nights, after: Nights, name: BerthName, from: Int, u
   }
 }
 
-// Takes back all of the period's released nights, or none if any of them is booked.
+// Takes back all of the period's released nights, or none if any of them is booked. The period may
+// end any time, since a night that was released can be over three years away if the date goes back.
 pub fn State.take_back(edit self, tx: Tx, name: BerthName, period: Period) {
   // Only a confirmed visitor keeps a holder from a night that's still to come.
   claim succeeds
@@ -137,9 +138,9 @@ pub fn State.take_back(edit self, tx: Tx, name: BerthName, period: Period) {
   }
 
   @require_own_berth(writer_for(tx), name)
-  period.require_open(@today(tx.now))
+  period.require_to_come(@today(tx.now))
   @require_unbooked(name, period)
-  set_nights(edit @nights, name, period, none)
+  _ = @nights.remove_range(nights_in(name, period))
 }
 
 spec fn State.is_unbooked(self, name: BerthName, period: Period) -> Bool {
@@ -150,20 +151,15 @@ fn State.require_unbooked(self, name: BerthName, period: Period) {
   // Only a booked night stops a holder from coming home.
   claim succeeds == @is_unbooked(name, period)
 
-  for day in period.from..period.until {
-    if @nights.get((name, day)) is some(:booked(_)) {
-      fail error.conflict("A visitor is confirmed for some of those nights.", code: "would_evict")
-    }
+  if @nights.keys_in(nights_in(name, period)).any(key => @nights.get(key) != some(:free)) {
+    fail error.conflict("A visitor is confirmed for some of those nights.", code: "would_evict")
   }
 }
 
-// With none for `night`, the period's nights are no longer released.
-fn set_nights(edit nights: Nights, name: BerthName, period: Period, night: Night?) {
+fn set_nights(edit nights: Nights, name: BerthName, period: Period, night: Night) {
   claim is_set(old nights, nights, name, period.from, period.until, night)
 
-  for day in period.from..period.until {
-    if night is some(row) { nights.put((name, day), row) } else { nights.remove((name, day)) }
-  }
+  for day in period.from..period.until { nights.put((name, day), night) }
 }
 
 // These nights of this berth are now `night`, and no other has changed.

@@ -62,6 +62,10 @@ fn nights_from(name: BerthName, first: Day) -> store.Range<(BerthName, Day)> {
   :between((name, first), (name, calendar.last_day))
 }
 
+fn nights_in(name: BerthName, period: Period) -> store.Range<(BerthName, Day)> {
+  :between((name, period.from), (name, period.until))
+}
+
 pub data Boat { name: Name, size: BoatSize }
 
 pub data Cancellation { on: Day, by: Role }

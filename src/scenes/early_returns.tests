@@ -16,6 +16,22 @@ test "a holder takes back empty nights, which can't then be booked" with scenari
   })
 }
 
+test "a return may end on any date, and leaves other berths' nights alone" with scenarios {
+  with_server(() => {
+    (hal, hope, vic) = (holder_of("A1"), holder_of("A10", "hope"), register("vic", "visitor"))
+    _ = hal.release("A1", 1, 1097)
+    _ = hope.release("A10", 1, 4)
+    _ = vic.book("A10", 1, 2)
+    last_night = vic.book("A1", 1096, 1097).text_at("id")
+
+    for_good = `{"from":"2027-03-03","until":"9999-12-31"}`
+    expect refusal(hal.client.post("/berths/A1/take-back", for_good)) == "409 would_evict"
+    _ = vic.cancel(last_night)
+    expect hal.client.post("/berths/A1/take-back", for_good).status() == 204
+    expect chart("A1") == "oo" and chart("A10") == "Xoo"
+  })
+}
+
 test "a return that would evict a visitor is refused, and takes back nothing" with scenarios {
   with_server(() => {
     hal = holder_of("A1")
