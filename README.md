@@ -106,8 +106,8 @@ These are **proved** of the functions that the routes call:
   on this page: it's the wrong caller, berth or stay, or the dates, the fit or the nights rule it out.
 - Nobody but the harbormaster is given another person's stay.
 - Beyond which nights are booked, another person's stay makes no difference to what a holder or a
-  visitor is told about a berth, its nights, a search or a single stay, or to why their write is
-  refused (src/privacy.stet).
+  visitor is told about a berth, a search or a single stay, or to why their write is refused
+  (src/privacy.stet).
 
 **Where the proofs stop:**
 - They trust sign-in and the store. They don't cover how a route reads a request or writes its reply.
@@ -123,8 +123,8 @@ and that the caller's token hasn't been withdrawn.
 
 These are **only tested**:
 - That any other fair request is accepted, and that a reply shows what was saved.
-- That the list of stays and the replies as they're sent don't give away another visitor's boat,
-  who they are, or a stay that they canceled.
+- That the lists of stays and of nights, and the replies as they're sent, don't give away another
+  visitor's boat, who they are, where their stay begins or ends, or a stay that they canceled.
 - Sign-in, who may see berths and people, and turning dates and time zones into nights.
 - That requests which arrive together take effect one at a time, and that what was acknowledged
   survives a crash, a power loss or a full disk.

@@ -12,8 +12,11 @@ pub type Question =
   | stay(Text)
   | release(BerthName, Period)
   | take_back(BerthName, Period)
-  | book(BerthName, BoatSize, Period)
+  | book(BerthName, Boat, Period)
   | cancel(Text)
+
+// Where a stay is stored: in its own row, which may be absent, and as the id on each of its nights.
+pub type Secret = stay(Text, Stay?) | booked_for(BerthName, Day, Text)
 
 type Outcome<T> = replied(T) | refused(error.Error)
 
@@ -33,22 +36,36 @@ fn agree<T>(
 }
 
 // Adding, rewriting or removing someone else's stay changes no answer, for anyone but the
-// harbormaster. Which nights are booked is left as it is, since that isn't a secret.
+// harbormaster, and nor does giving a booked night to another stay. Which nights are booked is left
+// as it is, since that isn't a secret.
 pub fn others_stays_change_no_answer(
   edit one: State,
-  tx: Tx,
+  edit tx: Tx,
   question: Question,
-  id: Str,
-  other_stay: Stay?,
+  secret: Secret,
 ) -> ProofOnly<Bool> fails nothing {
   claim result
 
-  // This doesn't call `may_see_stay`, or a slip there would change the claim along with the code.
-  is_own = one.stays.get(id)?.visitor == tx.user_id or other_stay?.visitor == tx.user_id
-  if is_own or tx.role == Role.harbormaster.rank { return proof_only(true) }
+  if tx.role == Role.harbormaster.rank { return proof_only(true) }
 
   var other = copy one
-  if other_stay is some(stay) { other.stays.put(id, stay) } else { other.stays.remove(id) }
+  match secret {
+    :stay(id, other_stay) => {
+      // This doesn't call `may_see_stay`, or a slip there would change the claim along with the
+      // code.
+      is_own = one.stays.get(id)?.visitor == tx.user_id or other_stay?.visitor == tx.user_id
+      if is_own { return proof_only(true) }
+      if other_stay is some(stay) { other.stays.put(id, stay) } else { other.stays.remove(id) }
+    }
+    :booked_for(name, night, id) => {
+      // A proof can't compare two walks that read different nights. A search's own claims say what
+      // it finds by the free nights alone, and the list of nights is left to scenes/privacy.tests.
+      if question is :nights(_, _, _) | :vacancies(_, _) { return proof_only(true) }
+      if one.nights.get((name, night)) is some(:booked(_)) {
+        other.nights.put((name, night), :booked(id))
+      }
+    }
+  }
 
   viewer = writer_for(tx)
   match question {
@@ -62,11 +79,9 @@ pub fn others_stays_change_no_answer(
     :release(name, period) => agree(edit one, edit other, state => state.release(tx, name, period))
     :take_back(name, period) =>
       agree(edit one, edit other, state => state.take_back(tx, name, period))
-    :book(name, boat, period) => agree(
-      edit one,
-      edit other,
-      state => state.require_bookable(name, boat, period, state.today(tx.now)),
-    )
+    // Two bookings get different ids, and `book` has its own claim about the rest of its answer.
+    :book(name, boat, period) =>
+      agree(edit one, edit other, state => { _ = state.book(edit tx, name, boat, period) })
     :cancel(asked) => agree(edit one, edit other, state => state.cancel(tx, asked))
   }
 }
