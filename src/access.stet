@@ -130,13 +130,13 @@ pub fn State.vacancies(
   vacant.sorted_by(((name, berth)) => (berth.space.rank(), name[..]))
 }
 
-// The ranking that README.md promises.
+// The ranking that README.md promises. No berth comes before itself, so none is offered twice.
 spec fn is_offered_before(one: (BerthName, Berth), other: (BerthName, Berth)) -> Bool {
   (a, b) = (one.1.space, other.1.space)
   if a.length != b.length { return a.length < b.length }
   if a.width != b.width { return a.width < b.width }
   if a.depth != b.depth { return a.depth < b.depth }
-  one.0 <= other.0
+  one.0 < other.0
 }
 
 // ## Stays
