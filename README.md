@@ -104,7 +104,8 @@ These are **proved** of the functions that the routes call:
   in the order above.
 - A release, a take-back, a booking, a cancellation or a remeasuring is only refused for the reasons
   on this page: it's the wrong caller, berth or stay, or the dates, the fit or the nights rule it out.
-- Nobody but the harbormaster is given another person's stay.
+- Nobody but the harbormaster is given another person's stay, their berth's record or its list of
+  nights.
 - Beyond which nights are booked, another person's stay makes no difference to what a holder or a
   visitor is told about a berth, a search or a single stay, or to why their write is refused
   (src/privacy.stet).
@@ -125,7 +126,7 @@ These are **only tested**:
 - That any other fair request is accepted, and that a reply shows what was saved.
 - That the lists of stays and of nights, and the replies as they're sent, don't give away another
   visitor's boat, who they are, where their stay begins or ends, or a stay that they canceled.
-- Sign-in, who may see berths and people, and turning dates and time zones into nights.
+- Sign-in, who may see people, and turning dates and time zones into nights.
 - That requests which arrive together take effect one at a time, and that what was acknowledged
   survives a crash, a power loss or a full disk.
 

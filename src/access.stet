@@ -46,12 +46,21 @@ fn Viewer.may_see_berth(self, berth: Berth) -> Bool {
 
 // Someone else's berth gets 404, as if it didn't exist.
 pub fn State.berth(self, viewer: Viewer, name: BerthName) -> Berth {
+  claim succeeds
+    == (@berths.row(name) is some(found)
+      and (found.holder == viewer.id or viewer.rank == Role.harbormaster.rank))
+  claim if succeeds { @berths.row(name) == some(result) }
+
   berth = error.found(@berths.get(name))
   if not viewer.may_see_berth(berth) { fail error.not_found() }
   berth
 }
 
 pub fn State.berths_page(self, viewer: Viewer, paging: Paging) -> store.Page<(BerthName, Berth)> {
+  claim if viewer.rank != Role.harbormaster.rank {
+    every item in result.items { item.1.holder == viewer.id }
+  }
+
   if viewer.has_role(:harbormaster) { return paging.page_of(@berths.all()) }
   paging.page_of(@berths.all_with_key(it => it.holder, viewer.id))
 }
@@ -83,6 +92,11 @@ pub fn State.nights_page(
   first: Day,
   paging: Paging,
 ) -> store.Page<(Day, NightStatus)> {
+  // A berth's nights show when its holder is away from home.
+  claim if succeeds {
+    @is_held_by(name, viewer.id) or viewer.rank == Role.harbormaster.rank
+  }
+
   _ = @berth(viewer, name)
   nights = @nights.all().under(name).from((name, first))
   nights.page<(Day, NightStatus)>(
