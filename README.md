@@ -102,8 +102,9 @@ moves (src/rules.stet):
 These are **proved** of the functions that the routes call:
 - A search finds exactly the berths that a visitor's booking would be accepted in at that moment,
   in the order above.
-- A release, a take-back, a booking, a cancellation or a remeasuring is only refused for the reasons
-  on this page: it's the wrong caller, berth or stay, or the dates, the fit or the nights rule it out.
+- A release, a take-back, a booking, a cancellation, a remeasuring or a handover is only refused for
+  the reasons on this page: it's the wrong person, berth or stay, or the dates, the fit or the nights
+  rule it out.
 - Nobody but the harbormaster is given another person's stay, their berth's record or its list of
   nights.
 - Beyond which nights are booked, another person's stay makes no difference to what a holder or a

@@ -55,7 +55,11 @@ pub fn State.remeasure(edit self, tx: Tx, name: BerthName, space: Space) -> Bert
     == (tx.role == Role.harbormaster.rank
       and (old self).berths.row(name) is not none
       and (old self).confirmed_boats_fit(name, space, (old self).today(tx.now)))
-  claim if succeeds { @berths.row(name) == some(result) and result.space == space }
+  claim if succeeds {
+    @berths.row(name) == some(result)
+      and result.space == space
+      and (old self).is_held_by(name, result.holder)
+  }
 
   writer_for(tx).require_role(:harbormaster)
   berth = Berth { ..error.found(@berths.get(name)), space }
@@ -74,20 +78,42 @@ pub fn State.remeasure(edit self, tx: Tx, name: BerthName, space: Space) -> Bert
 // The new holder hasn't released anything, so the berth's free nights are taken back, and it can't
 // change hands while one is booked.
 pub fn State.hand_over(edit self, tx: Tx, name: BerthName, holder: Str) -> Berth {
+  claim succeeds
+    == (tx.role == Role.harbormaster.rank
+      and (old self).berths.row(name) is some(was)
+      and (old self).people.row(holder)?.role == :holder
+      and (was.holder == holder or (old self).is_unbooked_from(name, (old self).today(tx.now))))
+  claim if succeeds {
+    @berths.row(name) == some(result)
+      and result.holder == holder
+      and (old self).berths.row(name)?.space == result.space
+  }
+
+  claim if succeeds and not (old self).is_held_by(name, holder) {
+    @nights.count_in(nights_from(name, (old self).today(tx.now))) == 0
+  }
+
   writer_for(tx).require_role(:harbormaster)
   var berth = error.found(@berths.get(name))
   @require_holder(holder)
   if berth.holder == holder { return berth }
 
-  to_come = nights_from(name, @close_past(tx.now))
-  if @nights.keys_in(to_come).any(key => @nights.get(key) != some(:free)) {
+  today = @close_past(tx.now)
+  if not @is_unbooked_from(name, today) {
     fail error.conflict("A visitor is confirmed in this berth.", code: "would_evict")
   }
 
-  _ = @nights.remove_range(to_come)
+  _ = @nights.remove_range(nights_from(name, today))
   berth.holder = holder
   @berths.put(name, berth)
   berth
+}
+
+fn State.is_unbooked_from(self, name: BerthName, first: Day) -> Bool {
+  claim result
+    == every day in first..calendar.last_day { @nights.row((name, day)) is not some(:booked(_)) }
+
+  not @nights.keys_in(nights_from(name, first)).any(key => @nights.get(key) != some(:free))
 }
 
 fn State.require_holder(self, id: Str) {
