@@ -8,9 +8,17 @@
   measurements are refused until the harbormaster has canceled that stay, so that nobody keeps a
   confirmation for a berth that their boat doesn't fit.
 - **May a holder know who is in their berth?** Here they only see which nights are booked.
-- **What if the machine's clock was far ahead?** If a berth was remeasured or handed over meanwhile,
-  or a stay canceled, the marina keeps that wrong date even once the clock is right, since going
-  back could break rules 1 and 2. No route overrides that, so it takes restoring a backup.
+- **Should the harbormaster be able to put a wrong date right?** If the machine's clock is a year
+  ahead, one remeasuring, one handover or any visitor's cancellation makes that date final. Nobody
+  can then book, cancel or take back a night of the coming year, even once the clock is right. Here
+  it takes restoring a backup, which loses what was saved since. A route could reopen the past
+  instead, but it would give up rule 8, and would have to cancel the stays and take back the nights
+  that then broke rules 1 and 2.
+- **Should there be a limit on what one visitor holds at once?** Here one visitor can book every
+  released night of every berth, which stops each holder from coming home early. The harbormaster
+  has to cancel those stays one by one. A limit would also refuse a club or a charter fleet.
+- **May a new holder see a berth's nights from before it was theirs?** Here `?from=` shows them, and
+  so when the last holder was away. The list could start at the handover instead.
 
 ## Rules that must always hold
 1. My boat is only confirmed in a berth that it fits, in length, beam and draft.
@@ -23,6 +31,7 @@
 7. A release or a booking that I was told succeeded is still there after a restart.
 8. A night that was past when a berth was remeasured or handed over, or a stay was canceled, never
    comes back, whatever happens to the time zone or the clock.
+9. I can take back any night of my berth that's still to come and isn't booked.
 
 ## Other rules
 - A person has one role, which never changes. A holder who also wants to visit needs a second

@@ -78,12 +78,18 @@ Send `Authorization: Bearer TOKEN`, and JSON bodies.
 | `GET /healthz` | Anyone | Whether the server is ready |
 
 A list is `{"items": […], "next": …}`. Pass `next` as `?cursor=` for the following page, and set
-its size with `?limit=` (100, at most 500). Vacancies come in one page. To retry a write safely, send
-the same `Idempotency-Key` header each time.
+its size with `?limit=` (100, at most 500). Vacancies come in one page. A cursor that isn't the
+list's own gets its first page.
+
+To retry a write safely, send the same `Idempotency-Key` header each time, within a day of the first
+try. After that it's a new request. A retry gets the first reply, even if the stay has since been
+canceled. A token is never shown twice, so a retry that would show one gets 409 `already_done`.
 
 A refusal is `{"error": CODE, "message": …}`. Someone else's berth or stay gets 404, and the
 marina's rules give 409 with `does_not_fit`, `not_free`, `would_evict`, `would_not_fit`,
-`already_canceled`, `stay_over` or `name_taken`.
+`already_canceled`, `stay_over` or `name_taken`. A visitor who already has 10,000 stays gets 409
+`conflict`. Any visitor may try to book any berth, so a booking's refusal shows whether the berth
+exists and whether their boat fits it.
 
 ## What's proved, and what's tested
 These are **proved** of every change that any route can save, however the clock or the time zone
@@ -105,19 +111,22 @@ These are **proved** of the functions that the routes call:
 - A release, a take-back, a booking, a cancellation, a remeasuring or a handover is only refused for
   the reasons on this page: it's the wrong person, berth or stay, or the dates, the fit or the nights
   rule it out.
-- Nobody but the harbormaster is given another person's stay, their berth's record or its list of
-  nights.
+- Nobody but the harbormaster can look up or list another person's stays, berths or nights.
 - Beyond which nights are booked, another person's stay makes no difference to what a holder or a
   visitor is told about a berth, a search or a single stay, or to why their write is refused
   (src/privacy.stet).
 
 **Where the proofs stop:**
 - They trust sign-in and the store. They don't cover how a route reads a request or writes its reply.
+- "Past" and "to come" go by the marina's date. If the machine's clock runs ahead, a stay can look as
+  if it's over, and its berth can then be made too small or handed over.
 - They start from an empty marina. Data from before the date was made final (see "The past") is only
-  covered against the date going back from its next remeasuring, handover or cancellation on.
+  covered against the date going back from its next remeasuring, handover or cancellation on. So
+  after that upgrade, check the date, and save any berth's measurements again.
 - Times aren't secret. An id shows when it was made, and sorts after the one before. So a visitor
   can tell that somebody booked or was registered in the same millisecond as they did. If the clock
   or the time zone goes back, an id or the marina's date can show when the last such change was.
+  Until the clock catches up, ids also show how many bookings and registrations came between them.
 
 These are **checked as each change is saved:** the rules in src/rules.stet about the rows that it
 edits, the limit of 10,000 stays for a visitor, which can refuse a booking that a search offered,
