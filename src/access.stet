@@ -168,7 +168,7 @@ pub fn State.stay(self, viewer: Viewer, id: Str) -> Stay {
   stay
 }
 
-// The latest booking comes first. If `berth` is given, the stays in other berths are left out.
+// The latest booking comes first. If `berth` is given, stays with no leg there are left out.
 pub fn State.stays_page(
   self,
   viewer: Viewer,
@@ -182,7 +182,7 @@ pub fn State.stays_page(
   if not viewer.has_role(:harbormaster) {
     own = @stays.all_with_key(it => it.visitor, viewer.id).reversed()
     return own.page<(Text, Stay)>(paging.cursor, paging.limit, (id, stay) => {
-      if berth is none or berth == stay.berth { (id, stay) } else { none }
+      if berth is some(name) and not stay.has_leg_in(name) { none } else { (id, stay) }
     })
   }
 

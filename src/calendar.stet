@@ -39,8 +39,6 @@ pub fn Period.between(from: time.Date, until: time.Date) -> Period {
   Period { from: from.day_number(), until: until.day_number() }
 }
 
-pub fn Period.has(self, night: Day) -> Bool { @from <= night < @until }
-
 pub fn Period.require_to_come(self, today: Day) {
   claim succeeds == (today <= @from)
 

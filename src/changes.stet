@@ -160,7 +160,7 @@ pub fn State.take_back(edit self, tx: Tx, name: BerthName, period: Period) {
       and (old self).is_unbooked(name, period))
 
   claim if succeeds {
-    is_set((old self).nights, @nights, name, period.from, period.until, none)
+    is_removed((old self).nights, @nights, name, period.from, period.until)
   }
 
   @require_own_berth(writer_for(tx), name)
@@ -182,27 +182,38 @@ fn State.require_unbooked(self, name: BerthName, period: Period) {
   }
 }
 
-fn set_nights(edit nights: Nights, name: BerthName, period: Period, night: Night) {
-  claim is_set(old nights, nights, name, period.from, period.until, night)
-
-  for day in period.from..period.until { nights.put((name, day), night) }
-}
-
-// These nights of this berth are now `night`, and no other has changed.
-spec fn is_set(
-  before: Nights,
-  after: Nights,
-  name: BerthName,
-  from: Int,
-  until: Int,
-  night: Night?,
-) -> Bool {
+// These nights of this berth are no longer released, and no other has changed.
+spec fn is_removed(before: Nights, after: Nights, name: BerthName, from: Int, until: Int) -> Bool {
   every key: (BerthName, Day) {
-    after.row(key) == if key.0 == name and from <= key.1 < until { night } else { before.row(key) }
+    after.row(key) == if key.0 == name and from <= key.1 < until { none } else { before.row(key) }
   }
 }
 
 // ## Stays
+
+// Sets the nights that the legs have from `first` on.
+fn set_nights(edit nights: Nights, legs: Legs, first: Day, night: Night) {
+  claim is_set(old nights, nights, legs, first, legs[legs.size - 1].departure, night)
+
+  for day in first..legs[legs.size - 1].departure {
+    if berth_in(legs, day) is some(name) { nights.put((name, day), night) }
+  }
+}
+
+// The legs' nights between these days are now `night`, and no other has changed.
+spec fn is_set(
+  before: Nights,
+  after: Nights,
+  legs: Legs,
+  from: Int,
+  until: Int,
+  night: Night,
+) -> Bool {
+  every key: (BerthName, Day) {
+    is_theirs = from <= key.1 < until and berth_in(legs, key.1) == some(key.0)
+    after.row(key) == if is_theirs { some(night) } else { before.row(key) }
+  }
+}
 
 // Returns the new stay and its id.
 pub fn State.book(
@@ -218,16 +229,20 @@ pub fn State.book(
       and period.is_open((old self).today(tx.now))
       and (old self).is_vacant(name, boat.size, period))
   claim if succeeds {
-    result.1 == Stay { visitor: tx.user_id, berth: name, boat, period }
-      and @stays.row(result.0) == some(result.1)
+    result.1 == Stay {
+      visitor: tx.user_id,
+      boat,
+      legs: [Leg { berth: name, arrival: period.from, departure: period.until }],
+    } and @stays.row(result.0) == some(result.1)
   }
 
   writer_for(tx).require_role(:visitor)
   @require_bookable(name, boat.size, period, @today(tx.now))
   id = tx.new_id()
-  stay = Stay { visitor: tx.user_id, berth: name, boat, period }
+  leg = Leg { berth: name, arrival: period.from, departure: period.until }
+  stay = Stay { visitor: tx.user_id, boat, legs: [leg] }
   @stays.insert(id, stay)
-  set_nights(edit @nights, name, period, :booked(id))
+  set_nights(edit @nights, stay.legs, stay.arrival(), :booked(id))
   (id, stay)
 }
 
@@ -253,7 +268,7 @@ pub fn State.cancel(edit self, tx: Tx, id: Str) -> Stay {
     == ((old self).stays.row(id) is some(was)
       and (was.visitor == tx.user_id or tx.role == Role.harbormaster.rank)
       and was.cancellation is none
-      and (old self).today(tx.now) < was.period.until)
+      and (old self).today(tx.now) < was.departure())
   claim if succeeds {
     @stays.row(id) == some(result) and result.cancellation is not none
   }
@@ -265,12 +280,11 @@ pub fn State.cancel(edit self, tx: Tx, id: Str) -> Stay {
     fail error.conflict("That stay is already canceled.", code: "already_canceled")
   }
 
-  if stay.period.until <= today { fail error.conflict("That stay is over.", code: "stay_over") }
+  if stay.departure() <= today { fail error.conflict("That stay is over.", code: "stay_over") }
 
   by: Role = if writer.has_role(:harbormaster) { :harbormaster } else { :visitor }
   stay.cancellation = Cancellation { on: today, by }
   @stays.put(id, stay)
-  nights_left = Period { from: max(stay.period.from, today), until: stay.period.until }
-  set_nights(edit @nights, stay.berth, nights_left, :free)
+  set_nights(edit @nights, stay.legs, max(stay.arrival(), today), :free)
   stay
 }

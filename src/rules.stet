@@ -87,9 +87,9 @@ pub State is saved_state.Stored {
 
     new_boats_fit = stays.all_changes(before.stays, (_, old_stay, new_stay) => {
       stay = new_stay else return true
-      old_stay is not none
-        or (berths.get(stay.berth) is some(berth)
-          and fit.misfit(stay.boat.size, berth.space) is none)
+      old_stay is not none or stay.legs.all(leg => {
+        berths.get(leg.berth) is some(berth) and fit.misfit(stay.boat.size, berth.space) is none
+      })
     })
 
     kept_fit = tx.keeps_rule("a boat is only confirmed in a berth that it fits", new_boats_fit)
@@ -97,9 +97,10 @@ pub State is saved_state.Stored {
 
     takes_free_nights = stays.all_changes(before.stays, (id, old_stay, new_stay) => {
       stay = new_stay else return true
-      old_stay is not none
-        or (before.is_free(stay.berth, stay.period)
-          and after.is_all(stay.berth, stay.period, :booked(id)))
+      old_stay is not none or stay.legs.all(leg => {
+        before.is_free(leg.berth, leg.period())
+          and after.is_all(leg.berth, leg.period(), :booked(id))
+      })
     })
 
     kept_free_nights =
@@ -107,9 +108,9 @@ pub State is saved_state.Stored {
     proved require kept_free_nights
 
     // What a confirmed visitor can count on.
-    nobody_is_evicted = nights.all_changes(before.nights, ((_, day), old_night, _) => {
+    nobody_is_evicted = nights.all_changes(before.nights, ((name, day), old_night, _) => {
       some(:booked(id)) = old_night else return true
-      not (stays.get(id) is some(stay) and stay.holds(day))
+      not (stays.get(id) is some(stay) and stay.holds(name, day))
     })
 
     tx.guard_rule("a night stays booked while its stay holds it", nobody_is_evicted)

@@ -1,7 +1,8 @@
-// The stored data. Its tables are private to this module, which has four more parts: access.stet
-// says who may see what, changes.stet has each change that can be made, rules.stet has what every
-// change must keep true, and privacy.stet proves that stays are private.
-part access, changes, privacy, rules
+// The stored data. Its tables are private to this module, which has five more parts: access.stet
+// says who may see what, changes.stet has each change that can be made, legs.stet says where a boat
+// is on each night, rules.stet has what every change must keep true, and privacy.stet proves that
+// stays are private.
+part access, changes, legs, privacy, rules
 
 import error
 import server/http
@@ -70,8 +71,20 @@ pub data Boat { name: Name, size: BoatSize }
 
 pub data Cancellation { on: Day, by: Role }
 
-// `visitor` is a person's id, and `period` is what they booked, even once it's canceled.
-pub data Stay {
+// `visitor` is a person's id, and `legs` are what they booked, even once it's canceled.
+pub data Stay { visitor: Text, boat: Boat, legs: Legs, cancellation: Cancellation? = none }
+
+pub Stay is store.Row {
+  version = 2
+  fn upgrade(take old: StayV1) -> Stay {
+    StayV1 { visitor, berth, boat, period, cancellation } = old
+    leg = Leg { berth, arrival: period.from, departure: period.until }
+    Stay { visitor, boat, legs: [leg], cancellation }
+  }
+}
+
+// A stay as it was saved before there were legs.
+data StayV1 {
   visitor: Text,
   berth: BerthName,
   boat: Boat,
@@ -79,23 +92,37 @@ pub data Stay {
   cancellation: Cancellation? = none,
 }
 
-// Whether the stay has its berth on this night. Canceling doesn't give up the nights that are past.
-fn Stay.holds(self, night: Day) -> Bool {
+pub StayV1 is store.Row
+
+pub fn Stay.arrival(self) -> Day { @legs[0].arrival }
+
+pub fn Stay.departure(self) -> Day { @legs[@legs.size - 1].departure }
+
+// The berth that the stay holds on this night. Canceling doesn't give up the nights that are past.
+fn Stay.berth_on(self, night: Int) -> BerthName? {
   // Most other claims are in terms of this, so a slip here would change what they all mean. A boat
-  // has its berth from the day it arrives, and not on the night of the day it leaves.
-  claim if @cancellation is none { result == (@period.from <= night < @period.until) }
+  // has a berth from the day it arrives, and not on the night of the day it leaves.
+  claim if @cancellation is none { (result is not none) == (@arrival() <= night < @departure()) }
   claim if @cancellation is some(canceled) {
-    result == (@period.from <= night < min(@period.until, canceled.on))
+    (result is not none) == (@arrival() <= night < min(@departure(), canceled.on))
   }
 
-  @period.has(night) and not (@cancellation is some(cancellation) and cancellation.on <= night)
+  claim if result is not none { result == berth_in(@legs, night) }
+
+  if @cancellation is some(cancellation) and cancellation.on <= night { return none }
+  berth_in(@legs, night)
 }
 
-// Whether the stay holds tonight, or any later night.
-fn Stay.is_active(self, today: Day) -> Bool {
-  claim result == any night: Day { today <= night and @holds(night) }
+fn Stay.holds(self, name: BerthName, night: Day) -> Bool { @berth_on(night) == some(name) }
 
-  @holds(max(today, @period.from))
+// Whether any leg is in this berth, even one that was canceled.
+fn Stay.has_leg_in(self, name: BerthName) -> Bool { @legs.any(leg => leg.berth == name) }
+
+// Whether the stay holds this berth tonight, or on any later night.
+fn Stay.is_active_in(self, name: BerthName, today: Day) -> Bool {
+  claim result == any night: Day { today <= night and @holds(name, night) }
+
+  @legs.any(leg => @holds(name, max(today, leg.arrival)))
 }
 
 data StayIndexes { visitor: store.Index<Text>, berth: store.Index<BerthName> }
@@ -103,7 +130,7 @@ data StayIndexes { visitor: store.Index<Text>, berth: store.Index<BerthName> }
 StayIndexes is store.Indexes<Text, Stay> {
   fn add_keys(edit self, _id: Text, stay: Stay) {
     @visitor.add(stay.visitor)
-    @berth.add(stay.berth)
+    for leg in stay.legs { @berth.add(leg.berth) }
   }
 }
 
@@ -135,7 +162,7 @@ spec fn State.is_valid(self) -> Bool {
   every id: Text {
     every key: (BerthName, Day) {
       (@nights.row(key) == some(:booked(id)))
-        == (@stays.row(id) is some(stay) and stay.berth == key.0 and stay.holds(key.1))
+        == (@stays.row(id) is some(stay) and stay.holds(key.0, key.1))
     }
   }
 }
@@ -144,8 +171,8 @@ spec fn State.is_valid(self) -> Bool {
 spec fn State.every_boat_fits(self, today: Day) -> Bool {
   every id: Text {
     every night: Day {
-      if @stays.row(id) is some(stay) and today <= night and stay.holds(night) {
-        @berths.row(stay.berth) is some(berth) and fit.fits(stay.boat.size, berth.space)
+      if @stays.row(id) is some(stay) and today <= night and stay.berth_on(night) is some(name) {
+        @berths.row(name) is some(berth) and fit.fits(stay.boat.size, berth.space)
       }
     }
   }
@@ -185,15 +212,21 @@ pub proof fn boats_fit_on_any_date(state: State, today: Day) {
   claim state.every_boat_fits(today)
 }
 
-pub proof fn no_night_is_shared(state: State, one_id: Text, other_id: Text, night: Day) {
+pub proof fn no_night_is_shared(
+  state: State,
+  one_id: Text,
+  other_id: Text,
+  name: BerthName,
+  night: Day,
+) {
   require state.is_valid(), one_id != other_id
   claim if state.stays.row(one_id) is some(one) and state.stays.row(other_id) is some(other) {
-    not (one.berth == other.berth and one.holds(night) and other.holds(night))
+    not (one.holds(name, night) and other.holds(name, night))
   }
 
   // The night's one row would have to name both stays.
-  prove if state.stays.row(one_id) is some(stay) and stay.holds(night) {
-    state.nights.row((stay.berth, night)) == some(:booked(one_id))
+  prove if state.stays.row(one_id) is some(stay) and stay.holds(name, night) {
+    state.nights.row((name, night)) == some(:booked(one_id))
   }
 }
 
@@ -218,15 +251,15 @@ spec fn State.is_vacant(self, name: BerthName, boat: BoatSize, period: Period) -
     and every day in period.from..period.until { @nights.row((name, day)) == some(:free) }
 }
 
-// Whether the boat of each active stay in this berth would fit `space`.
+// Whether each boat that has a night to come in this berth would fit `space`.
 fn State.confirmed_boats_fit(self, name: BerthName, space: Space, today: Day) -> Bool {
   claim result == every id: Text {
-    if @stays.row(id) is some(stay) and stay.berth == name and stay.is_active(today) {
+    if @stays.row(id) is some(stay) and stay.is_active_in(name, today) {
       fit.fits(stay.boat.size, space)
     }
   }
 
   @stays.all_with_key(it => it.berth, name).values().all(stay => {
-    not stay.is_active(today) or fit.misfit(stay.boat.size, space) is none
+    not stay.is_active_in(name, today) or fit.misfit(stay.boat.size, space) is none
   })
 }

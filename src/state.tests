@@ -5,18 +5,19 @@ const roomy = Space { length: 12, width: 4, depth: 2.5 }
 const shallow = Space { ..roomy, depth: 2 }
 const tern = Boat { name: "Tern", size: BoatSize { length: 10, beam: 3.4, draft: 1.8 } }
 
-fn add_stay(edit state: State, id: Str, visitor: Str, from: Day, until: Day, boat: Boat = tern) {
-  period = Period { from, until }
-  state.stays.put(id, Stay { visitor, berth: "A1", boat, period })
-  set_nights(edit state.nights, "A1", period, :booked(id))
+fn in_a1(arrival: Day, departure: Day) -> Leg { Leg { berth: "A1", arrival, departure } }
+
+fn add_stay(edit state: State, id: Str, visitor: Str, legs: Legs, boat: Boat = tern) {
+  state.stays.put(id, Stay { visitor, boat, legs })
+  set_nights(edit state.nights, legs, 0, :booked(id))
 }
 
 // Today is day 0. Hal has released nights 0 to 5 of A1, and Vic has booked nights 1 and 2.
 fn marina() -> State {
   var state = State { closed_before: 0 }
   state.berths.put("A1", Berth { holder: "hal", space: roomy })
-  set_nights(edit state.nights, "A1", Period { from: 0, until: 6 }, :free)
-  add_stay(edit state, "vics", "vic", 1, 3)
+  set_nights(edit state.nights, [in_a1(0, 6)], 0, :free)
+  add_stay(edit state, "vics", "vic", [in_a1(1, 3)])
   state
 }
 
@@ -35,7 +36,7 @@ fn change_berth(edit state: State, holder: Str, space: Space) {
 
 fn cancel_vics(edit state: State, on: Day) {
   _ = state.stays.update("vics", stay => { stay.cancellation = Cancellation { on, by: :visitor } })
-  set_nights(edit state.nights, "A1", Period { from: 1, until: 3 }, :free)
+  set_nights(edit state.nights, [in_a1(1, 3)], 0, :free)
 }
 
 test "only the harbormaster keeps the time zone, the people and the berths" {
@@ -84,17 +85,21 @@ test "only a holder releases nights or takes them back" {
 }
 
 test "a new stay is the visitor's own, fits, and takes free nights" {
-  expect broken_rule("val", :visitor, state => add_stay(edit state, "new", "val", 3, 6)) == ""
-  expect broken_rule("vic", :visitor, state => add_stay(edit state, "new", "val", 3, 6))
+  expect broken_rule("val", :visitor, state => add_stay(edit state, "new", "val", [in_a1(3, 6)]))
+    == ""
+  expect broken_rule("vic", :visitor, state => add_stay(edit state, "new", "val", [in_a1(3, 6)]))
     == "a visitor books only for themselves"
 
   deep = Boat { ..tern, size: BoatSize { ..tern.size, draft: 2.21 } }
-  expect broken_rule("val", :visitor, state => add_stay(edit state, "new", "val", 3, 6, deep))
-    == "a boat is only confirmed in a berth that it fits"
-  expect broken_rule("val", :visitor, state => add_stay(edit state, "new", "val", 2, 4))
+  expect broken_rule(
+    "val",
+    :visitor,
+    state => add_stay(edit state, "new", "val", [in_a1(3, 6)], deep),
+  ) == "a boat is only confirmed in a berth that it fits"
+  expect broken_rule("val", :visitor, state => add_stay(edit state, "new", "val", [in_a1(2, 4)]))
     == "a new stay takes nights that were released and free"
   expect broken_rule("val", :visitor, state => {
-    add_stay(edit state, "new", "val", 3, 6)
+    add_stay(edit state, "new", "val", [in_a1(3, 6)])
     state.nights.put(("A1", 5), :free)
   }) == "a new stay takes nights that were released and free"
 }
@@ -121,7 +126,8 @@ test "a stay is only canceled by its visitor or the harbormaster, and from today
   expect broken_rule("hal", :holder, state => cancel_vics(edit state, 0)) == changed
   expect broken_rule("vic", :visitor, state => cancel_vics(edit state, -1)) == changed
   expect broken_rule("vic", :visitor, state => state.stays.remove("vics")) == changed
-  expect broken_rule("vic", :visitor, state => add_stay(edit state, "vics", "vic", 1, 4)) == changed
+  expect broken_rule("vic", :visitor, state => add_stay(edit state, "vics", "vic", [in_a1(1, 4)]))
+    == changed
 }
 
 test "a visitor has at most 10,000 stays" {
@@ -129,9 +135,8 @@ test "a visitor has at most 10,000 stays" {
   for at in 2..10_000 {
     canceled = Stay {
       visitor: "vic",
-      berth: "A1",
       boat: tern,
-      period: Period { from: 0, until: 1 },
+      legs: [in_a1(0, 1)],
       cancellation: Cancellation { on: 0, by: :visitor },
     }
 

@@ -6,7 +6,7 @@ import server/verbs { Verbs }
 import ./calendar { date_of, Period }
 import ./fit { BoatSize, Meters }
 import ./paging { Listing, Paging }
-import ./state { BerthName, Boat, database, Name, Role, Stay, viewer_for }
+import ./state { BerthName, Boat, database, Leg, Name, Role, Stay, viewer_for }
 
 pub fn add_routes(edit router: http.Router<Text>) {
   router.write("POST /stays", book)
@@ -22,9 +22,16 @@ type Status = confirmed | canceled | cut_short
 
 fn status_of(stay: Stay) -> Status {
   cancellation = stay.cancellation else return :confirmed
-  if cancellation.on <= stay.period.from { :canceled } else { :cut_short }
+  if cancellation.on <= stay.arrival() { :canceled } else { :cut_short }
 }
 
+data LegJson { berth: BerthName, arrival: time.Date, departure: time.Date }
+
+fn leg_json(leg: Leg) -> LegJson {
+  LegJson { berth: leg.berth, arrival: date_of(leg.arrival), departure: date_of(leg.departure) }
+}
+
+// `berth` is the first leg's.
 data StayView is Json {
   id: Text,
   visitor: Text,
@@ -32,6 +39,7 @@ data StayView is Json {
   boat: BoatJson,
   arrival: time.Date,
   departure: time.Date,
+  legs: List<LegJson>,
   status: Status,
   canceled_on: time.Date?,
   canceled_by: Role?,
@@ -42,10 +50,11 @@ fn view(id: Str, stay: Stay) -> StayView {
   StayView {
     id,
     visitor: stay.visitor,
-    berth: stay.berth,
+    berth: stay.legs[0].berth,
     boat: BoatJson { name: stay.boat.name, length_m: length, beam_m: beam, draft_m: draft },
-    arrival: date_of(stay.period.from),
-    departure: date_of(stay.period.until),
+    arrival: date_of(stay.arrival()),
+    departure: date_of(stay.departure()),
+    legs: stay.legs.map(leg_json),
     status: status_of(stay),
     canceled_on: stay.cancellation.map(cancellation => date_of(cancellation.on)),
     canceled_by: stay.cancellation?.by,

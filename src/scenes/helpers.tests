@@ -10,6 +10,16 @@ pub fn with_server(scene: fn()) {
   scenarios.run(main.main, settings: ["HARBORMASTER_TOKEN={harbormaster_token}"], scene)
 }
 
+// Starts the server on data that an earlier release saved.
+pub fn with_saved_data(journal: [u8], scene: fn()) {
+  scenarios.run(
+    main.main,
+    settings: ["HARBORMASTER_TOKEN={harbormaster_token}"],
+    files: [("data/state.1", journal)],
+    scene,
+  )
+}
+
 pub fn with_token(name: Str, token: Str) -> TestClient {
   as_user(name).with_header("authorization", "Bearer {token}")
 }
