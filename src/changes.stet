@@ -215,35 +215,41 @@ spec fn is_set(
   }
 }
 
-// Returns the new stay and its id.
-pub fn State.book(
-  edit self,
-  edit tx: Tx,
-  name: BerthName,
-  boat: Boat,
-  period: Period,
-) -> (Text, Stay) {
+// Books all of the legs, or refuses as the first that fails would be refused alone. Returns the new
+// stay and its id.
+pub fn State.book(edit self, edit tx: Tx, boat: Boat, asked: JoinedLegs) -> (Text, Stay) {
   // The rules would all hold if every booking were refused, so this says exactly when one is.
   claim succeeds
     == (tx.role == Role.visitor.rank
-      and period.is_open((old self).today(tx.now))
-      and (old self).is_vacant(name, boat.size, period))
+      and (old self).can_book(boat.size, asked, (old self).today(tx.now)))
   claim if succeeds {
-    result.1 == Stay {
-      visitor: tx.user_id,
-      boat,
-      legs: [Leg { berth: name, arrival: period.from, departure: period.until }],
-    } and @stays.row(result.0) == some(result.1)
+    result.1.visitor == tx.user_id
+      and result.1.boat == boat
+      and result.1.legs == asked
+      and result.1.cancellation is none
+      and @stays.row(result.0) == some(result.1)
   }
 
   writer_for(tx).require_role(:visitor)
-  @require_bookable(name, boat.size, period, @today(tx.now))
+  today = @today(tx.now)
+  for leg in asked {
+    @require_bookable(leg.berth, boat.size, leg.require_nights(), today)
+  }
+
   id = tx.new_id()
-  leg = Leg { berth: name, arrival: period.from, departure: period.until }
-  stay = Stay { visitor: tx.user_id, boat, legs: [leg] }
+  stay = Stay { visitor: tx.user_id, boat, legs: Legs(copy asked) }
   @stays.insert(id, stay)
   set_nights(edit @nights, stay.legs, stay.arrival(), :booked(id))
   (id, stay)
+}
+
+// Each leg has nights that can still be booked, in a berth that a search would offer for them.
+spec fn State.can_book(self, boat: BoatSize, legs: [Leg], today: Day) -> Bool {
+  every leg in legs {
+    leg.arrival < leg.departure
+      and leg.period().is_open(today)
+      and @is_vacant(leg.berth, boat, leg.period())
+  }
 }
 
 fn State.require_bookable(self, name: BerthName, boat: BoatSize, period: Period, today: Day) {

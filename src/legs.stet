@@ -12,6 +12,13 @@ fn Leg.period(self) -> Period {
   Period { from: @arrival, until: @departure }
 }
 
+pub fn Leg.require_nights(self) -> Period {
+  claim succeeds == (@arrival < @departure)
+  claim if succeeds { result == @period() }
+
+  Period.between(calendar.date_of(@arrival), calendar.date_of(@departure))
+}
+
 const max_legs = 8
 
 // Whether these could be the legs of one stay, if each has a night.
@@ -21,7 +28,16 @@ fn are_joined(legs: [Leg]) -> Bool {
   }
 }
 
-pub type Legs = List<Leg> where are_joined(it) and it.all(leg => leg.arrival < leg.departure)
+pub type JoinedLegs = List<Leg> where are_joined(it)
+
+pub type Legs = JoinedLegs where it.all(leg => leg.arrival < leg.departure)
+
+pub fn join_legs(take legs: List<Leg>) -> JoinedLegs {
+  JoinedLegs.of(legs) else fail error.bad_request(
+    "Give 1 to 8 legs. Each must begin when the one before ends, in a different berth.",
+    code: "bad_legs",
+  )
+}
 
 // The berth that the legs have on this night, if any.
 fn berth_in(legs: Legs, night: Int) -> BerthName? {

@@ -12,7 +12,7 @@ pub type Question =
   | stay(Text)
   | release(BerthName, Period)
   | take_back(BerthName, Period)
-  | book(BerthName, Boat, Period)
+  | book(Boat, JoinedLegs)
   | cancel(Text)
 
 // Where a stay is stored: in its own row, which may be absent, and as the id on each of its nights.
@@ -80,8 +80,8 @@ pub fn others_stays_change_no_answer(
     :take_back(name, period) =>
       agree(edit one, edit other, state => state.take_back(tx, name, period))
     // Two bookings get different ids, and `book` has its own claim about the rest of its answer.
-    :book(name, boat, period) =>
-      agree(edit one, edit other, state => { _ = state.book(edit tx, name, boat, period) })
+    :book(boat, legs) =>
+      agree(edit one, edit other, state => { _ = state.book(edit tx, boat, legs) })
     :cancel(asked) => agree(edit one, edit other, state => state.cancel(tx, asked))
   }
 }

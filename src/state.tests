@@ -12,18 +12,31 @@ fn add_stay(edit state: State, id: Str, visitor: Str, legs: Legs, boat: Boat = t
   set_nights(edit state.nights, legs, 0, :booked(id))
 }
 
-// Today is day 0. Hal has released nights 0 to 5 of A1, and Vic has booked nights 1 and 2.
+// Today is day 0. Hal has released nights 0 to 5 of A1, and Vic has booked nights 1 and 2. Hope
+// has released the same nights of B1, and of C1, which is too shallow for Tern.
 fn marina() -> State {
   var state = State { closed_before: 0 }
   state.berths.put("A1", Berth { holder: "hal", space: roomy })
   set_nights(edit state.nights, [in_a1(0, 6)], 0, :free)
   add_stay(edit state, "vics", "vic", [in_a1(1, 3)])
+  state.berths.put("B1", Berth { holder: "hope", space: roomy })
+  state.berths.put("C1", Berth { holder: "hope", space: shallow })
+  for day in 0..6 {
+    state.nights.put(("B1", day), :free)
+    state.nights.put(("C1", day), :free)
+  }
+
   state
 }
 
 // Returns the rule that the edit breaks, or "" if it's allowed.
-fn broken_rule(user: Str, role: Role, make_edit: fn(edit State), today: Day = 0) -> Text {
-  before = marina()
+fn broken_rule(
+  user: Str,
+  role: Role,
+  make_edit: fn(edit State),
+  today: Day = 0,
+  before: State = marina(),
+) -> Text {
   var after = copy before, tx = saved_state.fake_tx(user, Moment.epoch() + 24h * today, role.rank)
   make_edit(edit after)
   saved_state.run_rules(before, after, edit tx)
@@ -104,6 +117,19 @@ test "a new stay is the visitor's own, fits, and takes free nights" {
   }) == "a new stay takes nights that were released and free"
 }
 
+fn a1_then(berth: BerthName) -> Legs { [in_a1(3, 4), Leg { berth, arrival: 4, departure: 6 }] }
+
+test "every leg of a new stay fits, and takes free nights" {
+  expect broken_rule("val", :visitor, state => add_stay(edit state, "new", "val", a1_then("B1")))
+    == ""
+  expect broken_rule("val", :visitor, state => add_stay(edit state, "new", "val", a1_then("C1")))
+    == "a boat is only confirmed in a berth that it fits"
+  expect broken_rule("val", :visitor, state => {
+    add_stay(edit state, "new", "val", a1_then("B1"))
+    state.nights.put(("B1", 5), :free)
+  }) == "a new stay takes nights that were released and free"
+}
+
 test "a confirmed visitor isn't put out" {
   evicted = "a night stays booked while its stay holds it"
   expect broken_rule("hal", :holder, state => state.nights.remove(("A1", 2))) == evicted
@@ -113,10 +139,24 @@ test "a confirmed visitor isn't put out" {
   expect broken_rule("boss", :harbormaster, state => change_berth(edit state, "hal", shallow))
     == too_small
   expect broken_rule("boss", :harbormaster, state => {
-    state.berths.remove("A1")
+    state.berths.clear()
     state.nights.clear()
     state.stays.clear()
   }) == too_small
+}
+
+test "a confirmed visitor isn't put out of a later leg" {
+  var before = marina()
+  add_stay(edit before, "vals", "val", a1_then("B1"))
+  expect broken_rule("hope", :holder, state => state.nights.remove(("B1", 3)), before: before) == ""
+  expect broken_rule("hope", :holder, state => state.nights.remove(("B1", 4)), before: before)
+    == "a night stays booked while its stay holds it"
+  expect broken_rule(
+    "boss",
+    :harbormaster,
+    state => state.berths.put("B1", Berth { holder: "hope", space: shallow }),
+    before: before,
+  ) == "a berth is never removed, or made too small for a confirmed boat"
 }
 
 test "a stay is only canceled by its visitor or the harbormaster, and from today" {
@@ -145,7 +185,7 @@ test "a visitor has at most 10,000 stays" {
 
   for (night, expected) in [(3, ""), (4, "You have made too many bookings.")] {
     before = copy state
-    _ = state.book(edit tx, "A1", tern, Period { from: night, until: night + 1 })
+    _ = state.book(edit tx, tern, [in_a1(night, night + 1)])
     saved_state.run_rules(before, state, edit tx)
     expect (tx.broken_rule?.text() else "") == expected
   }

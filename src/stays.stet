@@ -1,12 +1,13 @@
 // The routes by which a skipper books a berth, sees what they've booked, and cancels.
+import error
 import json { Json }
 import time
 import server/http { Created, Reply, Request, Response, SignedIn }
 import server/verbs { Verbs }
-import ./calendar { date_of, Period }
+import ./calendar { date_of }
 import ./fit { BoatSize, Meters }
 import ./paging { Listing, Paging }
-import ./state { BerthName, Boat, database, Leg, Name, Role, Stay, viewer_for }
+import ./state { BerthName, Boat, database, join_legs, Leg, Name, Role, Stay, viewer_for }
 
 pub fn add_routes(edit router: http.Router<Text>) {
   router.write("POST /stays", book)
@@ -61,14 +62,47 @@ fn view(id: Str, stay: Stay) -> StayView {
   }
 }
 
-data Booking is Json { berth: BerthName, boat: BoatJson, arrival: time.Date, departure: time.Date }
+// This has either `legs`, or the three fields of a single leg.
+data Booking {
+  berth: BerthName?,
+  boat: BoatJson,
+  arrival: time.Date?,
+  departure: time.Date?,
+  legs: List<LegJson>?,
+}
+
+Booking is Json { null_is_none = false }
+
+fn Booking.asked_legs(self) -> List<LegJson> {
+  if @legs is some(legs) {
+    error.check(
+      @berth is none and @arrival is none and @departure is none,
+      "Give either legs, or a berth, an arrival and a departure.",
+    )
+    return copy legs
+  }
+
+  berth = error.check_field("berth", copy @berth, "is needed")
+  arrival = error.check_field("arrival", @arrival, "is needed")
+  departure = error.check_field("departure", @departure, "is needed")
+  [LegJson { berth, arrival, departure }]
+}
+
+fn leg_of(sent: LegJson) -> Leg {
+  Leg {
+    berth: sent.berth,
+    arrival: sent.arrival.day_number(),
+    departure: sent.departure.day_number(),
+  }
+}
 
 fn book(caller: SignedIn<Text>, request: Request, booking: Booking) -> Response {
-  period = Period.between(booking.arrival, booking.departure)
+  legs = join_legs(booking.asked_legs().map(leg_of))
+  _ = legs[0].require_nights()  // As in every route, `no_nights` comes before `wrong_role`.
   BoatJson { name, length_m, beam_m, draft_m } = booking.boat
   boat = Boat { name, size: BoatSize { length: length_m, beam: beam_m, draft: draft_m } }
   database.write(request, caller, (state, tx) => {
-    (id, stay) = state.book(edit tx, booking.berth, boat, period)
+    (id, stay) = state.book(edit tx, boat, legs)
     Created(view(id, stay)).respond()
   })
 }

@@ -103,6 +103,12 @@ pub fn User.search(self, arrival: Int, departure: Int, hull: Hull = Hull {}) -> 
   @client.get("/vacancies?{dates}&length_m={hull.length}&beam_m={hull.beam}&draft_m={hull.draft}")
 }
 
+fn boat_json(hull: Hull, name: Str) -> Text {
+  """
+    \{"name":"{name}","length_m":{hull.length},"beam_m":{hull.beam},"draft_m":{hull.draft}}
+    """
+}
+
 pub fn booking_json(
   berth: Str,
   arrival: Int,
@@ -110,9 +116,7 @@ pub fn booking_json(
   hull: Hull = Hull {},
   boat_name: Str = "Tern",
 ) -> Text {
-  boat = """
-    \{"name":"{boat_name}","length_m":{hull.length},"beam_m":{hull.beam},"draft_m":{hull.draft}}
-    """
+  boat = boat_json(hull, boat_name)
   """
     \{"berth":"{berth}","boat":{boat},"arrival":"{march(arrival)}","departure":"{march(departure)}"}
     """
@@ -120,6 +124,54 @@ pub fn booking_json(
 
 pub fn User.book(self, berth: Str, arrival: Int, departure: Int, hull: Hull = Hull {}) -> Reply {
   @client.post("/stays", booking_json(berth, arrival, departure, hull))
+}
+
+// A berth, an arrival and a departure.
+pub type Stop = (Text, Int, Int)
+
+// The legs as the server reads and writes them.
+pub fn legs_json(legs: [Stop]) -> Text {
+  items = legs.map(((berth, from, until)) => {
+    json.object()
+      .put("berth", berth)
+      .put("arrival", march(from))
+      .put("departure", march(until))
+      .finish()
+  })
+
+  "[{items.join(",")}]"
+}
+
+pub fn legs_booking_json(legs: [Stop], hull: Hull = Hull {}, boat_name: Str = "Tern") -> Text {
+  """
+    \{"boat":{boat_json(hull, boat_name)},"legs":{legs_json(legs)}}
+    """
+}
+
+pub fn User.book_legs(self, legs: [Stop], hull: Hull = Hull {}) -> Reply {
+  @client.post("/stays", legs_booking_json(legs, hull))
+}
+
+// Sets up berths A to E, each with its own holder, and releases these nights. The usual boat is too
+// long for E. Returns the holders, in that order.
+pub fn five_berths(released: [Stop]) -> List<User> {
+  [("A", "11"), ("B", "12"), ("C", "12"), ("D", "16"), ("E", "10")].map(((name, length)) => {
+    holder = register("holder of {name}", "holder")
+    expect harbormaster()
+        .post("/berths", sized_berth_json(name, holder, length, "4", "2.5"))
+        .status()
+      == 201
+    for (berth, from, until) in released {
+      if berth == name { expect holder.release(berth, from, until).status() == 204 }
+    }
+
+    holder
+  })
+}
+
+// One night in each of A and B in turn, from March 1.
+pub fn to_and_fro(nights: Int) -> List<Stop> {
+  List.filled_by(nights, at => (if at % 2 == 0 { "A" } else { "B" }, at + 1, at + 2))
 }
 
 pub fn User.cancel(self, stay: Str) -> Reply { @client.post("/stays/{stay}/cancel", "") }
