@@ -3,7 +3,7 @@
 import tasks
 import server/scenarios { power_loss, Reply, start }
 import ./helpers {
-  booking_json, chart, column, harbormaster, holder_of, register, User, with_server,
+  booking_json, chart, column, five_berths, harbormaster, holder_of, register, User, with_server,
 }
 
 test "whatever fails, a release or a return is all or nothing, and is kept if it was acknowledged"
@@ -68,5 +68,36 @@ test "whatever fails, a canceled stay's nights go to the next visitor only once 
     )
     if canceled.end is :status(200) { expect vics == "canceled" }
     if booked.end is :status(201) { expect vals == 1 }
+  })
+}
+
+test "whatever fails, and whoever else wants a leg's night, a visitor gets every leg or none"
+    with scenarios {
+  with_server(() => {
+    holders = five_berths([("A", 1, 4), ("B", 1, 4)])
+    (vic, val) = (register("vic", "visitor"), register("val", "visitor"))
+    (vics, vals, taken_back) = simulate(() => {
+      tasks.all(
+        () => vic.book_legs([("A", 1, 3), ("B", 3, 4)]),
+        () => val.book_legs([("B", 1, 2), ("A", 2, 4)]),
+        () => holders[1].take_back("B", 3, 4),
+      )
+    })
+
+    power_loss()
+    start([])
+    visitors = column(harbormaster().get("/stays"), "visitor")
+    nights = "{chart("A")} {chart("B")}"
+    if visitors == [vic.id] {
+      expect nights == "XXo ooX"
+    } else if visitors == [val.id] {
+      expect ["oXX Xoo", "oXX Xo"].has(nights)
+    } else {
+      expect visitors == [] and ["ooo ooo", "ooo oo"].has(nights)
+    }
+
+    if vics.end is :status(201) { expect visitors == [vic.id] }
+    if vals.end is :status(201) { expect visitors == [val.id] }
+    if taken_back.end is :status(204) { expect chart("B").size == 2 }
   })
 }

@@ -129,6 +129,20 @@ pub fn User.book(self, berth: Str, arrival: Int, departure: Int, hull: Hull = Hu
 // A berth, an arrival and a departure.
 pub type Stop = (Text, Int, Int)
 
+// The legs that spend a night in each of these berths, from `first` on.
+pub fn legs_of(first: Int, berths: [Text]) -> List<Stop> {
+  var legs = List<Stop>()
+  for at, berth in berths {
+    if at > 0 and berths[at - 1] == berth {
+      legs[legs.size - 1].2 += 1
+    } else {
+      legs.push((berth, first + at, first + at + 1))
+    }
+  }
+
+  legs
+}
+
 // The legs as the server reads and writes them.
 pub fn legs_json(legs: [Stop]) -> Text {
   items = legs.map(((berth, from, until)) => {

@@ -3,7 +3,8 @@
 import json
 import server/scenarios { day, kill, move_clock, start }
 import ./helpers {
-  chart, column, harbormaster, holder_of, Hull, march, register, set_time_zone, User, with_server,
+  chart, column, harbormaster, holder_of, Hull, legs_of, march, register, set_time_zone, User,
+  with_server,
 }
 
 // Few values, so that actions often meet. They're counted from today, so that a long run doesn't
@@ -21,11 +22,15 @@ fn Plan.dates(self, today: Int) -> Dates { Dates { first: today + @days_ahead, n
 fn Dates.until(self) -> Int { @first + @nights }
 fn Dates.all(self) -> List<Int> { List.filled_by(@nights, at => @first + at) }
 
+// Whether the boat moves to the other berth after each of its nights.
+type Moves = (Bool, Bool, Bool)
+
 // A deep boat only fits a deep berth.
 type Action =
   | release(Which, Plan)
   | take_back(Which, Plan)
   | book(Which, Plan, is_deep: Bool)
+  | book_legs(Which, Plan, moves: Moves, is_deep: Bool)
   | cancel(u8)
   | remeasure(Which, is_deep: Bool)
   | hand_over(Which)
@@ -44,7 +49,8 @@ data ModelBerth {
   released: Set<Int> = Set.of([1, 2, 3, 4, 5, 6]),
 }
 
-data ModelStay { id: Text, berth: Which, is_deep: Bool, nights: List<Int> }
+// `nights` has the berth for each night.
+data ModelStay { id: Text, is_deep: Bool, nights: Map<Int, Which> }
 
 // It's always morning in UTC, and so still the day before in Etc/GMT+12.
 data Model {
@@ -62,11 +68,11 @@ fn Model.local_day(self) -> Int {
 fn Model.today(self) -> Int { max(@local_day(), @final_day) }
 
 fn Model.boats_in(self, berth: Which, night: Int) -> Int {
-  @stays.count(stay => stay.berth == berth and stay.nights.has(night))
+  @stays.count(stay => stay.nights.get(night) == some(berth))
 }
 
-fn Model.has_nights_left(self, stay: ModelStay) -> Bool {
-  stay.nights.any(night => night >= @today())
+fn Model.berths_to_come(self, stay: ModelStay) -> List<Which> {
+  stay.nights.keys().filter(night => night >= @today()).filter_map(night => stay.nights.get(night))
 }
 
 fn Model.can_book(self, berth: Which, dates: Dates, is_deep: Bool) -> Bool {
@@ -93,6 +99,16 @@ fn Model.chart(self, berth: Which) -> Text {
   marks
 }
 
+fn Model.add_stay(edit self, id: Str, is_deep: Bool, first: Int, berths: [Which]) {
+  var nights = Map<Int, Which>()
+  for at, berth in berths { nights[first + at] = berth }
+  @stays.push(ModelStay { id, is_deep, nights })
+}
+
+fn hull_of(is_deep: Bool) -> Hull {
+  Hull { draft: if is_deep { "2.2" } else { "1.2" } }
+}
+
 // Takes the action on both the server and the model, and expects the same answer.
 fn Model.play(edit self, action: Action, holders: [User], visitor: User) {
   match action {
@@ -114,7 +130,7 @@ fn Model.play(edit self, action: Action, holders: [User], visitor: User) {
     }
     :book(berth, plan, is_deep) => {
       dates = plan.dates(@today())
-      hull = Hull { draft: if is_deep { "2.2" } else { "1.2" } }
+      hull = hull_of(is_deep)
       if dates.first >= @today() {
         offered = column(visitor.search(dates.first, dates.until(), hull), "berth")
         expect offered.has(names[berth]) == @can_book(berth, dates, is_deep)
@@ -123,21 +139,36 @@ fn Model.play(edit self, action: Action, holders: [User], visitor: User) {
       reply = visitor.book(names[berth], dates.first, dates.until(), hull)
       expect reply.status() == @status(dates, @can_book(berth, dates, is_deep), 201)
       if reply.status() == 201 {
-        @stays.push(ModelStay { id: reply.text_at("id"), berth, is_deep, nights: dates.all() })
+        @add_stay(reply.text_at("id"), is_deep, dates.first, List.filled(dates.nights, berth))
       }
+    }
+    :book_legs(first_berth, plan, moves, is_deep) => {
+      dates = plan.dates(@today())
+      berths = List<Which>.filled_by(
+        dates.nights,
+        at => (first_berth + [moves.0, moves.1, moves.2][..at].count(it => it)) % 2,
+      )
+      is_free = dates.all().all(night => {
+        @can_book(berths[night - dates.first], Dates { first: night, nights: 1 }, is_deep)
+      })
+
+      reply =
+        visitor.book_legs(legs_of(dates.first, berths.map(berth => names[berth])), hull_of(is_deep))
+      expect reply.status() == @status(dates, is_free, 201)
+      if reply.status() == 201 { @add_stay(reply.text_at("id"), is_deep, dates.first, berths) }
     }
     :cancel(choice) => if not @stays.is_empty() {
       (at, today) = (@stays.size - 1 - Int(choice) % @stays.size, @today())
       status = visitor.cancel(@stays[at].id).status()
-      expect status == if @has_nights_left(@stays[at]) { 200 } else { 409 }
+      expect status == if @berths_to_come(@stays[at]).is_empty() { 409 } else { 200 }
       if status == 200 { @final_day = today }
-      @stays[at].nights.retain(night => night < today)
+      @stays[at].nights.retain((night, _) => night < today)
     }
     :remeasure(berth, is_deep) => {
       body = `{"length_m":12,"width_m":4,"depth_m":` + (if is_deep { "2.5}" } else { "1.5}" })
       status = harbormaster().put("/berths/{names[berth]}/measurements", body).status()
-      would_ground = not is_deep
-        and @stays.any(stay => stay.berth == berth and stay.is_deep and @has_nights_left(stay))
+      would_ground =
+        not is_deep and @stays.any(stay => stay.is_deep and @berths_to_come(stay).has(berth))
       expect status == if would_ground { 409 } else { 200 }
       if status == 200 {
         @berths[berth].is_deep = is_deep
@@ -148,7 +179,7 @@ fn Model.play(edit self, action: Action, holders: [User], visitor: User) {
       (next, today) = (1 - @berths[berth].holder, @today())
       body = json.object().put("holder", holders[next].id).finish()
       status = harbormaster().put("/berths/{names[berth]}/holder", body).status()
-      is_booked = @stays.any(stay => stay.berth == berth and @has_nights_left(stay))
+      is_booked = @stays.any(stay => @berths_to_come(stay).has(berth))
       expect status == if is_booked { 409 } else { 200 }
       if status == 200 {
         @final_day = today

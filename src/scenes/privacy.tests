@@ -25,6 +25,7 @@ fn Marina.probe(self, secret: Reply) {
     _ = outsider.cancel(secret.text_at("id"))
     _ = outsider.search(4, 6)
     _ = outsider.book("A1", 4, 5)
+    _ = outsider.book_legs([("A1", 5, 6), ("B1", 6, 7)])
     _ = outsider.take_back("A1", 5, 6)
   }
 }
@@ -96,5 +97,25 @@ test "another visitor can't tell a booked night from one that its holder took ba
     )
     _ = val.search(4, 6)
     _ = val.book("A1", 4, 6)
+  })
+}
+
+test "a holder can't tell that a boat comes from another berth, or returns to theirs" {
+  two_worlds.run(with_server, worlds => {
+    marina = open_marina(edit worlds)
+    _ = holder_of("B1", "hope").release("B1", 1, 12)
+    vic = copy marina.vic
+    marina.probe(
+      worlds.secretly_either(
+        owner: vic.client,
+        outsiders: marina.outsiders(),
+        () => vic.book_legs([("A1", 4, 6), ("B1", 6, 8), ("A1", 8, 9)]),
+        () => {
+          _ = vic.book("B1", 6, 8)
+          _ = vic.book("A1", 8, 9)
+          vic.book("A1", 4, 6)
+        },
+      )
+    )
   })
 }
