@@ -189,3 +189,22 @@ pub fn State.stays_page(
   name = berth else return paging.page_of(@stays.all().reversed())
   paging.page_of(@stays.all_with_key(it => it.berth, name).reversed())
 }
+
+// `from` is none if the boat is arriving, and `to` if it's leaving.
+pub data Movement { stay: Text, boat: Boat, from: BerthName?, to: BerthName? }
+
+// The stays whose berth on this day's night isn't that of the night before, latest booking first.
+pub fn State.movements_page(
+  self,
+  _staff: http.Staff<Text>,
+  day: Day,
+  paging: Paging,
+) -> store.Page<Movement> {
+  moving = @stays.all_with_key(it => it.moving_day, day).reversed()
+  moving.page<Movement>(paging.cursor, paging.limit, (id, stay) => Movement {
+    stay: id,
+    boat: stay.boat,
+    from: stay.berth_on(day - 1),
+    to: stay.berth_on(day),
+  })
+}

@@ -125,12 +125,28 @@ fn Stay.is_active_in(self, name: BerthName, today: Day) -> Bool {
   @legs.any(leg => @holds(name, max(today, leg.arrival)))
 }
 
-data StayIndexes { visitor: store.Index<Text>, berth: store.Index<BerthName> }
+// Whether the boat arrives, changes berth or leaves on this day.
+fn Stay.moves_on(self, day: Day) -> Bool { @berth_on(day - 1) != @berth_on(day) }
+
+// The days on which it does.
+fn Stay.moving_days(self) -> List<Day> {
+  claim every day: Day { result.has(day) == @moves_on(day) }
+
+  last = min(@departure(), @cancellation?.on else @departure())
+  (@legs.map(leg => leg.arrival) + [last]).filter(day => @moves_on(day))
+}
+
+data StayIndexes {
+  visitor: store.Index<Text>,
+  berth: store.Index<BerthName>,
+  moving_day: store.Index<Day>,
+}
 
 StayIndexes is store.Indexes<Text, Stay> {
   fn add_keys(edit self, _id: Text, stay: Stay) {
     @visitor.add(stay.visitor)
     for leg in stay.legs { @berth.add(leg.berth) }
+    for day in stay.moving_days() { @moving_day.add(day) }
   }
 }
 

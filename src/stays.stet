@@ -1,8 +1,9 @@
-// The routes by which a skipper books a berth, sees what they've booked, and cancels.
+// The routes by which a skipper books a berth, sees what they've booked, and cancels, and by which
+// the harbormaster sees which boats move on a day.
 import error
 import json { Json }
 import time
-import server/http { Created, Reply, Request, Response, SignedIn }
+import server/http { Created, Reply, Request, Response, SignedIn, Staff }
 import server/verbs { Verbs }
 import ./calendar { date_of }
 import ./fit { BoatSize, Meters }
@@ -14,9 +15,15 @@ pub fn add_routes(edit router: http.Router<Text>) {
   router.read("GET /stays", list)
   router.read("GET /stays/:id", show)
   router.write("POST /stays/:id/cancel", cancel)
+  router.read("GET /movements", movements)
 }
 
 data BoatJson { name: Name, length_m: Meters, beam_m: Meters, draft_m: Meters }
+
+fn boat_json(boat: Boat) -> BoatJson {
+  BoatSize { length, beam, draft } = boat.size
+  BoatJson { name: boat.name, length_m: length, beam_m: beam, draft_m: draft }
+}
 
 // A stay is cut short if it's canceled after its first night.
 type Status = confirmed | canceled | cut_short
@@ -47,12 +54,11 @@ data StayView is Json {
 }
 
 fn view(id: Str, stay: Stay) -> StayView {
-  BoatSize { length, beam, draft } = stay.boat.size
   StayView {
     id,
     visitor: stay.visitor,
     berth: stay.legs[0].berth,
-    boat: BoatJson { name: stay.boat.name, length_m: length, beam_m: beam, draft_m: draft },
+    boat: boat_json(stay.boat),
     arrival: date_of(stay.arrival()),
     departure: date_of(stay.departure()),
     legs: stay.legs.map(leg_json),
@@ -127,4 +133,31 @@ fn show(caller: SignedIn<Text>, request: Request, id: Str) -> StayView {
 
 fn cancel(caller: SignedIn<Text>, request: Request, id: Str) -> Response {
   database.write(request, caller, (state, tx) => http.json_of(200, view(id, state.cancel(tx, id))))
+}
+
+data MovementView { stay: Text, boat: BoatJson, from: BerthName?, to: BerthName? }
+MovementView is Json { writes_null = true }
+
+// The list is for today unless `date` is given.
+data OnDate is http.Query { date: time.Date? }
+
+fn movements(
+  staff: Staff<Text>,
+  request: Request,
+  on: OnDate,
+  paging: Paging,
+) -> Listing<MovementView> {
+  now = Clock.now()
+  page = database.read(request, state => {
+    state.movements_page(staff, on.date?.day_number() else state.today(now), paging)
+  })
+
+  items = page.items.map(moved => MovementView {
+    stay: moved.stay,
+    boat: boat_json(moved.boat),
+    from: moved.from,
+    to: moved.to,
+  })
+
+  Listing { items, next: page.next }
 }

@@ -23,7 +23,7 @@ fn set_up_customer(name: Str) -> Customer {
   Customer {
     people: [holder.client, visitor.client],
     staff: [harbormaster()],
-    staff_only: ["/people/*", "PUT /marina", "POST /berths", "PUT /berths/*"],
+    staff_only: ["/people/*", "PUT /marina", "POST /berths", "PUT /berths/*", "GET /movements"],
   }
 }
 

@@ -183,12 +183,22 @@ pub fn five_berths(released: [Stop]) -> List<User> {
   })
 }
 
+pub const there_and_back: List<Stop> = [("A", 1, 3), ("B", 3, 5), ("A", 5, 8)]
+
 // One night in each of A and B in turn, from March 1.
 pub fn to_and_fro(nights: Int) -> List<Stop> {
   List.filled_by(nights, at => (if at % 2 == 0 { "A" } else { "B" }, at + 1, at + 2))
 }
 
 pub fn User.cancel(self, stay: Str) -> Reply { @client.post("/stays/{stay}/cancel", "") }
+
+// That day's movements, as in "A to B" or "null to A".
+pub fn movements(day: Int) -> List<Text> {
+  reply = harbormaster().get("/movements?date={march(day)}")
+  List.filled_by(reply.int_at("items.size"), at => {
+    "{reply.json_at("items.{at}.from")} to {reply.json_at("items.{at}.to")}".replace(`"`, "")
+  })
+}
 
 // One field of each item in a list.
 pub fn column(reply: Reply, field: Str) -> List<Text> {

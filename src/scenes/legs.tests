@@ -2,12 +2,10 @@
 import server/scenarios { day, kill, move_clock, Reply, start }
 import ./helpers {
   chart, column, five_berths, hand_over, harbormaster, legs_json, refusal, register, Stop,
-  to_and_fro, with_server,
+  there_and_back, to_and_fro, with_server,
 }
 
 with scenarios
-
-const there_and_back: List<Stop> = [("A", 1, 3), ("B", 3, 5), ("A", 5, 8)]
 
 fn shorten(berth: Str) -> Reply {
   harbormaster().put("/berths/{berth}/measurements", `{"length_m":10,"width_m":4,"depth_m":2.5}`)

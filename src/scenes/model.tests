@@ -3,8 +3,8 @@
 import json
 import server/scenarios { day, kill, move_clock, start }
 import ./helpers {
-  chart, column, harbormaster, holder_of, Hull, legs_of, march, register, set_time_zone, User,
-  with_server,
+  chart, column, harbormaster, holder_of, Hull, legs_of, march, movements, register, set_time_zone,
+  User, with_server,
 }
 
 // Few values, so that actions often meet. They're counted from today, so that a long run doesn't
@@ -107,6 +107,18 @@ fn Model.add_stay(edit self, id: Str, is_deep: Bool, first: Int, berths: [Which]
 
 fn hull_of(is_deep: Bool) -> Hull {
   Hull { draft: if is_deep { "2.2" } else { "1.2" } }
+}
+
+// Latest booking first.
+fn Model.movements(self, date: Int) -> List<Text> {
+  @stays.reversed().filter_map(stay => {
+    (from, to) = (name_or_null(stay.nights.get(date - 1)), name_or_null(stay.nights.get(date)))
+    if from == to { none } else { "{from} to {to}" }
+  })
+}
+
+fn name_or_null(berth: Which?) -> Text {
+  if berth is some(at) { names[at] } else { "null" }
 }
 
 // Takes the action on both the server and the model, and expects the same answer.
@@ -220,5 +232,7 @@ test "the server agrees with a plain model of the marina" (actions: Actions) wit
       for berth in 0..2 { expect chart(names[berth]) == model.chart(berth) }
       expect visitor.client.get("/marina").text_at("today") == "{march(model.today())}"
     }
+
+    for date in 0..model.utc_day + 10 { expect movements(date) == model.movements(date) }
   })
 }

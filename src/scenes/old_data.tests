@@ -1,5 +1,5 @@
 import server/scenarios { as_user, kill, start }
-import ./helpers { chart, column, harbormaster, refusal, User, with_saved_data }
+import ./helpers { chart, column, harbormaster, movements, refusal, User, with_saved_data }
 
 // The release before legs saved this. Hal has released March 1 to 8 of berth A. Vic booked 5 to 7
 // and canceled, and then booked 1 to 4.
@@ -21,6 +21,7 @@ test "a stay that was saved before there were legs has one, and still holds its 
     expect stays.json_at("items.1.legs")
       == `[{"berth":"A","arrival":"2027-03-05","departure":"2027-03-07"}]`
     expect refusal(hal.take_back("A", 1, 4)) == "409 would_evict" and chart("A") == "XXXoooo"
+    expect [1, 4, 5, 7].map(movements) == [["null to A"], ["A to null"], [], []]
 
     expect vic.cancel(stays.text_at("items.0.id")).status() == 200
     kill()
