@@ -135,13 +135,21 @@ pub fn State.vacancies(
     every at in 1..result.size { is_offered_before(result[at - 1], result[at]) }
   }
 
-  if not viewer.has_role(:harbormaster) { viewer.require_role(:visitor) }
-  period.require_open(@today(now))
+  @require_may_search(viewer, period, now)
   vacant = @berths.all().to_list().filter(((name, berth)) => {
     fit.misfit(boat, berth.space) is none and @is_free(name, period)
   })
 
-  vacant.sorted_by(((name, berth)) => (berth.space.rank(), name[..]))
+  ranked(vacant)
+}
+
+fn State.require_may_search(self, viewer: Viewer, period: Period, now: Moment) {
+  if not viewer.has_role(:harbormaster) { viewer.require_role(:visitor) }
+  period.require_open(@today(now))
+}
+
+fn ranked(berths: [(BerthName, Berth)]) -> List<(BerthName, Berth)> {
+  berths.sorted_by(((name, berth)) => (berth.space.rank(), name[..]))
 }
 
 // The ranking that README.md promises. No berth comes before itself, so none is offered twice.
@@ -151,6 +159,16 @@ spec fn is_offered_before(one: (BerthName, Berth), other: (BerthName, Berth)) ->
   if a.width != b.width { return a.width < b.width }
   if a.depth != b.depth { return a.depth < b.depth }
   one.0 < other.0
+}
+
+// The best legs that the boat could book for the period, and the nights that have no berth for it.
+pub fn State.plan(self, viewer: Viewer, boat: BoatSize, period: Period, now: Moment) -> Plan {
+  @require_may_search(viewer, period, now)
+  fitting =
+    ranked(@berths.all().to_list().filter(((_, berth)) => fit.misfit(boat, berth.space) is none))
+  without = nights_without_berth(@nights, fitting, period)
+  legs = if without.is_empty() { best_legs(@nights, fitting, period) } else { [] }
+  Plan { legs, nights_without_berth: without }
 }
 
 // ## Stays

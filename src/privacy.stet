@@ -9,6 +9,7 @@ pub type Question =
   | berths(Paging)
   | nights(BerthName, Day, Paging)
   | vacancies(BoatSize, Period)
+  | plan(BoatSize, Period)
   | stay(Text)
   | release(BerthName, Period)
   | take_back(BerthName, Period)
@@ -59,8 +60,9 @@ pub fn others_stays_change_no_answer(
     }
     :booked_for(name, night, id) => {
       // A proof can't compare two walks that read different nights. A search's own claims say what
-      // it finds by the free nights alone, and the list of nights is left to scenes/privacy.tests.
-      if question is :nights(_, _, _) | :vacancies(_, _) { return proof_only(true) }
+      // it finds by the free nights alone, and the list of nights and plans are left to
+      // scenes/privacy.tests.
+      if question is :nights(_, _, _) | :vacancies(_, _) | :plan(_, _) { return proof_only(true) }
       if one.nights.get((name, night)) is some(:booked(_)) {
         other.nights.put((name, night), :booked(id))
       }
@@ -75,6 +77,8 @@ pub fn others_stays_change_no_answer(
       agree(edit one, edit other, state => state.nights_page(viewer, name, first, paging))
     :vacancies(boat, period) =>
       agree(edit one, edit other, state => state.vacancies(viewer, boat, period, tx.now))
+    :plan(boat, period) =>
+      agree(edit one, edit other, state => state.plan(viewer, boat, period, tx.now))
     :stay(asked) => agree(edit one, edit other, state => state.stay(viewer, asked))
     :release(name, period) => agree(edit one, edit other, state => state.release(tx, name, period))
     :take_back(name, period) =>

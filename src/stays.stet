@@ -33,9 +33,9 @@ fn status_of(stay: Stay) -> Status {
   if cancellation.on <= stay.arrival() { :canceled } else { :cut_short }
 }
 
-data LegJson { berth: BerthName, arrival: time.Date, departure: time.Date }
+pub data LegJson { berth: BerthName, arrival: time.Date, departure: time.Date }
 
-fn leg_json(leg: Leg) -> LegJson {
+pub fn leg_json(leg: Leg) -> LegJson {
   LegJson { berth: leg.berth, arrival: date_of(leg.arrival), departure: date_of(leg.departure) }
 }
 

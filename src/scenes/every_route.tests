@@ -12,6 +12,7 @@ fn set_up_customer(name: Str) -> Customer {
   _ = holder.release(berth, 1, 20)
   _ = holder.take_back(berth, 18, 20)
   _ = visitor.search(2, 4)
+  _ = visitor.plan(2, 4)
   _ = visitor.cancel(visitor.book(berth, 2, 4).text_at("id"))
   _ = visitor.client.post("/stays", booking_json(berth, 5, 8, boat_name: "{name} boat"))
   next_door = "{name.upper_ascii()}-2"
@@ -31,6 +32,7 @@ fn set_up_customer(name: Str) -> Customer {
 fn check_access(set_up: fn(Str) -> Customer) {
   access_test.run(with_server, set_up, [
     :shared_reply("GET /vacancies"),
+    :shared_reply("GET /plan"),
     :shared_input("POST /stays", "berth"),
   ])
 }

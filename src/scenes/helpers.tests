@@ -98,9 +98,25 @@ pub fn chart(berth: Str) -> Text {
 // A boat's length, beam and draft.
 pub data Hull { length: Text = "10", beam: Text = "3.4", draft: Text = "1.8" }
 
-pub fn User.search(self, arrival: Int, departure: Int, hull: Hull = Hull {}) -> Reply {
+fn search_query(arrival: Int, departure: Int, hull: Hull) -> Text {
   dates = "arrival={march(arrival)}&departure={march(departure)}"
-  @client.get("/vacancies?{dates}&length_m={hull.length}&beam_m={hull.beam}&draft_m={hull.draft}")
+  "{dates}&length_m={hull.length}&beam_m={hull.beam}&draft_m={hull.draft}"
+}
+
+pub fn User.search(self, arrival: Int, departure: Int, hull: Hull = Hull {}) -> Reply {
+  @client.get("/vacancies?{search_query(arrival, departure, hull)}")
+}
+
+pub fn User.plan(self, arrival: Int, departure: Int, hull: Hull = Hull {}) -> Reply {
+  @client.get("/plan?{search_query(arrival, departure, hull)}")
+}
+
+// The reply to a request for a plan.
+pub fn plan_json(legs: [Stop], nights_without_berth: [Int] = []) -> Text {
+  dates = nights_without_berth.map(night => json.encode(march(night)))
+  """
+    \{"legs":{legs_json(legs)},"nights_without_berth":[{dates.join(",")}]}
+    """
 }
 
 fn boat_json(hull: Hull, name: Str) -> Text {

@@ -24,6 +24,7 @@ fn Marina.probe(self, secret: Reply) {
   for outsider in [copy @val, copy @hal] {
     _ = outsider.cancel(secret.text_at("id"))
     _ = outsider.search(4, 6)
+    _ = outsider.plan(4, 6)
     _ = outsider.book("A1", 4, 5)
     _ = outsider.book_legs([("A1", 5, 6), ("B1", 6, 7)])
     _ = outsider.take_back("A1", 5, 6)
@@ -96,6 +97,7 @@ test "another visitor can't tell a booked night from one that its holder took ba
       () => hal.take_back("A1", 4, 6),
     )
     _ = val.search(4, 6)
+    _ = val.plan(4, 6)
     _ = val.book("A1", 4, 6)
   })
 }
