@@ -3,8 +3,8 @@
 import json
 import server/scenarios { day, kill, move_clock, start }
 import ./helpers {
-  chart, column, harbormaster, holder_of, Hull, legs_of, march, movements, register, set_time_zone,
-  User, with_server,
+  chart, column, harbormaster, holder_of, Hull, legs_of, march, movements, plan_json, register,
+  set_time_zone, User, with_server,
 }
 
 // Few values, so that actions often meet. They're counted from today, so that a long run doesn't
@@ -109,6 +109,22 @@ fn hull_of(is_deep: Bool) -> Hull {
   Hull { draft: if is_deep { "2.2" } else { "1.2" } }
 }
 
+// The berths are equally long, and a shallow one ranks first.
+fn Model.best_plan(self, dates: Dates, is_deep: Bool) -> Text {
+  var ways: List<List<Which>> = [[]], without = List<Int>()
+  for night in dates.all() {
+    both: List<Which> = [0, 1]
+    free = both.filter(berth => @can_book(berth, Dates { first: night, nights: 1 }, is_deep))
+    if free.is_empty() { without.push(night) }
+    ways = ways.flat_map(way => free.map(berth => way + [berth]))
+  }
+
+  plans = ways
+    .sorted_by(way => way.map(berth => (@berths[berth].is_deep, berth)))
+    .map(way => legs_of(dates.first, way.map(berth => names[berth])))
+  plan_json(plans.min_by(legs => legs.size) else [], without)
+}
+
 // Latest booking first.
 fn Model.movements(self, date: Int) -> List<Text> {
   @stays.reversed().filter_map(stay => {
@@ -163,6 +179,11 @@ fn Model.play(edit self, action: Action, holders: [User], visitor: User) {
       is_free = dates.all().all(night => {
         @can_book(berths[night - dates.first], Dates { first: night, nights: 1 }, is_deep)
       })
+
+      if dates.first >= @today() {
+        expect visitor.plan(dates.first, dates.until(), hull_of(is_deep)).body
+          == @best_plan(dates, is_deep)
+      }
 
       reply =
         visitor.book_legs(legs_of(dates.first, berths.map(berth => names[berth])), hull_of(is_deep))
