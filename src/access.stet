@@ -164,11 +164,12 @@ spec fn is_offered_before(one: (BerthName, Berth), other: (BerthName, Berth)) ->
 // The best legs that the boat could book for the period, and the nights that have no berth for it.
 pub fn State.plan(self, viewer: Viewer, boat: BoatSize, period: Period, now: Moment) -> Plan {
   @require_may_search(viewer, period, now)
-  fitting =
-    ranked(@berths.all().to_list().filter(((_, berth)) => fit.misfit(boat, berth.space) is none))
-  without = nights_without_berth(@nights, fitting, period)
-  legs = if without.is_empty() { best_legs(@nights, fitting, period) } else { [] }
-  Plan { legs, nights_without_berth: without }
+  fitting = @berths.all().to_list().filter(((_, berth)) => fit.misfit(boat, berth.space) is none)
+  choices = ranked(fitting).map(((name, berth)) => choice_of(@nights, name, berth, period))
+  Plan {
+    legs: best_legs(choices, period),
+    nights_without_berth: nights_without_berth(choices, period),
+  }
 }
 
 // ## Stays

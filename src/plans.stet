@@ -4,6 +4,22 @@ part of state
 
 pub data Plan { legs: List<Leg>, nights_without_berth: List<Day> }
 
+// A berth that the boat fits, and whether it's free on each night of the stay from `first` on.
+data Choice { name: BerthName, length: fit.Meters, first: Day, free: List<Bool> }
+
+fn Choice.is_free(self, day: Day) -> Bool {
+  @first <= day < @first + @free.size and @free[day - @first]
+}
+
+// It takes half as long to read one berth's nights together as to read every berth on each night.
+fn choice_of(nights: Nights, name: BerthName, berth: Berth, period: Period) -> Choice {
+  free = List.filled_by(period.until - period.from, at => {
+    nights.get((name, period.from + at)) == some(:free)
+  })
+
+  Choice { name, length: berth.space.length, first: period.from, free }
+}
+
 // A way to spend the nights from some day to the end of the stay. `length` is the sum over those
 // nights of the berth's length in centimeters, and `rank` is where a search puts its first berth.
 data Way { legs: List<Leg> = [], length: Int = 0, rank: Size = 0 }
@@ -21,14 +37,8 @@ fn Way.score(self) -> (Int, Int, Size) { (@legs.size, @length, @rank) }
 
 // The best way that spends the night of `day` in this berth, if one has few enough legs. From the
 // next night on, `best` is the best way of all, and `staying` the best that starts in this berth.
-fn way_from(
-  day: Day,
-  name: BerthName,
-  space: Space,
-  rank: Size,
-  take staying: Way?,
-  best: Way,
-) -> Way? {
+fn way_from(day: Day, choice: Choice, rank: Size, take staying: Way?, best: Way) -> Way? {
+  name = choice.name
   var way = if staying is some(stay)
       and stay.score() <= (best.legs_from(name), best.length, best.rank) {
     stay
@@ -43,31 +53,22 @@ fn way_from(
     way.legs.insert(0, Leg { berth: name, arrival: day, departure: day + 1 })
   }
 
-  way.length += space.length.units
+  way.length += choice.length.units
   way.rank = rank
   way
 }
 
 fn best_of(ways: [Way?]) -> Way? {
-  var best: Way? = none
-  for way in ways {
-    if way is some(found) and not (best is some(so_far) and so_far.score() <= found.score()) {
-      best = copy found
-    }
-  }
-
-  best
+  copy try ways.min_by(way => way?.score() else (max_legs + 1, 0, 0))
 }
 
-// Returns no legs if it can't be done. `berths` are those that the boat fits, in a search's order.
-fn best_legs(nights: Nights, berths: [(BerthName, Berth)], period: Period) -> List<Leg> {
-  var best = Way {}, ways = List<Way?>.filled(berths.size, none)
+// Returns no legs if it can't be done. `choices` are in a search's order.
+fn best_legs(choices: [Choice], period: Period) -> List<Leg> {
+  var best = Way {}, ways = List<Way?>.filled(choices.size, none)
   for day in reverse period.from..period.until {
-    for rank, (name, berth) in berths {
+    for rank, choice in choices {
       staying = ways[rank].take()
-      if nights.get((name, day)) == some(:free) {
-        ways[rank] = way_from(day, name, berth.space, rank, staying, best)
-      }
+      if choice.is_free(day) { ways[rank] = way_from(day, choice, rank, staying, best) }
     }
 
     best = best_of(ways) else return []
@@ -76,10 +77,10 @@ fn best_legs(nights: Nights, berths: [(BerthName, Berth)], period: Period) -> Li
   best.legs
 }
 
-fn nights_without_berth(nights: Nights, berths: [(BerthName, Berth)], period: Period) -> List<Day> {
+fn nights_without_berth(choices: [Choice], period: Period) -> List<Day> {
   var without = List<Day>()
   for day in period.from..period.until {
-    if not berths.any(((name, _)) => nights.get((name, day)) == some(:free)) { without.push(day) }
+    if not choices.any(choice => choice.is_free(day)) { without.push(day) }
   }
 
   without

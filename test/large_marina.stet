@@ -18,6 +18,10 @@ const harbormaster_token = "the-harbormasters-test-token"
 data Registered is Json { id: Text, token: Text }
 data Item {}
 data Listing is Json { items: List<Item> }
+data Leg is Json { berth: Text, arrival: time.Date, departure: time.Date }
+data Boat { name: Text = "Tern", length_m: Int = 10, beam_m: Int = 3, draft_m: Int = 2 }
+data Booking is Json { boat: Boat, legs: List<Leg> }
+data Plan is Json { legs: List<Leg>, nights_without_berth: List<time.Date> }
 
 // Starts the server, and waits until it says that it's ready.
 fn start() -> exec.Child {
@@ -74,6 +78,26 @@ fn count_vacancies(visitor: Registered, arrival: time.Date, departure: time.Date
   ).items.size
 }
 
+// Returns the berth of each leg.
+fn plan_in_time(visitor: Registered, arrival: time.Date, departure: time.Date) -> List<Text> {
+  started = Clock.now()
+  plan = client(visitor.token).get_json<Plan>(
+    "/plan?arrival={arrival}&departure={departure}&length_m=10&beam_m=3&draft_m=2"
+  )
+  took = Clock.now() - started
+  if took >= 2s { panic("planning took {took}") }
+  plan.legs.map(leg => copy leg.berth)
+}
+
+// Books the whole period in berths B1 to B8.
+fn book_eight_legs(visitor: Registered, arrival: time.Date, departure: time.Date) {
+  move =
+    List.filled_by(8, at => arrival.plus_days(at * 137) else panic("that's a date")) + [departure]
+  legs =
+    List.filled_by(8, at => Leg { berth: "B{at + 1}", arrival: move[at], departure: move[at + 1] })
+  _ = client(visitor.token).post("/stays", :json(json.encode(Booking { boat: Boat {}, legs })))
+}
+
 fn main() {
   var server = start()
 
@@ -96,6 +120,10 @@ fn main() {
   if count_vacancies(skippers[0], from, until) != berth_count - 1 {
     panic("a release or the booking is lost")
   }
+
+  if plan_in_time(skippers[0], from, until) != ["B1"] { panic("the first free berth should do") }
+  book_eight_legs(skippers[0], from, until)
+  if count_vacancies(skippers[0], from, until) != berth_count - 9 { panic("a leg isn't booked") }
 
   if exec.stop(server, :term, 30s) is not :exited(0) { panic("the server didn't stop cleanly") }
 }
