@@ -232,8 +232,8 @@ pub fn State.book(edit self, edit tx: Tx, boat: Boat, asked: JoinedLegs) -> (Tex
 
   writer_for(tx).require_role(:visitor)
   today = @today(tx.now)
-  for leg in asked {
-    @require_bookable(leg.berth, boat.size, leg.require_nights(), today)
+  if @first_refused_leg(boat.size, asked, today) is some(at) {
+    @require_bookable(boat.size, asked[at], today)  // This fails, and says why.
   }
 
   id = tx.new_id()
@@ -243,27 +243,48 @@ pub fn State.book(edit self, edit tx: Tx, boat: Boat, asked: JoinedLegs) -> (Tex
   (id, stay)
 }
 
-// Each leg has nights that can still be booked, in a berth that a search would offer for them.
 spec fn State.can_book(self, boat: BoatSize, legs: [Leg], today: Day) -> Bool {
-  every leg in legs {
-    leg.arrival < leg.departure
-      and leg.period().is_open(today)
-      and @is_vacant(leg.berth, boat, leg.period())
-  }
+  every leg in legs { @can_book_leg(boat, leg, today) }
 }
 
-fn State.require_bookable(self, name: BerthName, boat: BoatSize, period: Period, today: Day) {
-  claim succeeds == (period.is_open(today) and @is_vacant(name, boat, period))
+// The leg has nights that can still be booked, in a berth that a search would offer for them.
+spec fn State.can_book_leg(self, boat: BoatSize, leg: Leg, today: Day) -> Bool {
+  leg.arrival < leg.departure
+    and leg.period().is_open(today)
+    and @is_vacant(leg.berth, boat, leg.period())
+}
 
+fn State.first_refused_leg(self, boat: BoatSize, legs: [Leg], today: Day) -> Size? {
+  claim (result is none) == @can_book(boat, legs, today)
+  claim if result is some(at) {
+    at < legs.size
+      and not @can_book_leg(boat, legs[at], today)
+      and every before in 0..at { @can_book_leg(boat, legs[before], today) }
+  }
+
+  legs.find_where(leg => not @is_bookable(boat, leg, today))
+}
+
+fn State.is_bookable(self, boat: BoatSize, leg: Leg, today: Day) -> Bool {
+  claim result == @can_book_leg(boat, leg, today)
+
+  @require_bookable(boat, leg, today) catch _ { return false }
+  true
+}
+
+fn State.require_bookable(self, boat: BoatSize, leg: Leg, today: Day) {
+  claim succeeds == @can_book_leg(boat, leg, today)
+
+  period = leg.require_nights()
   period.require_open(today)
-  berth = error.found(@berths.get(name))
+  berth = error.found(@berths.get(leg.berth))
   if fit.misfit(boat, berth.space) is some(dimension) {
     fail error.conflict("The boat's {dimension} is too great for this berth.", code: "does_not_fit")
   }
 
   // A night that's booked gets the same answer as one that isn't released, since other people's
   // stays are private.
-  if not @is_free(name, period) {
+  if not @is_free(leg.berth, period) {
     fail error.conflict("The berth isn't free on all of those nights.", code: "not_free")
   }
 }

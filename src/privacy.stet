@@ -84,8 +84,16 @@ pub fn others_stays_change_no_answer(
     :take_back(name, period) =>
       agree(edit one, edit other, state => state.take_back(tx, name, period))
     // Two bookings get different ids, and `book` has its own claim about the rest of its answer.
-    :book(boat, legs) =>
+    :book(boat, legs) => {
+      spec today = one.today(tx.now)
+      prove every leg in legs {
+        one.can_book_leg(boat.size, leg, today) == other.can_book_leg(boat.size, leg, today)
+      }
+
+      prove one.first_refused_leg(boat.size, legs, today)
+        == other.first_refused_leg(boat.size, legs, today)
       agree(edit one, edit other, state => { _ = state.book(edit tx, boat, legs) })
+    }
     :cancel(asked) => agree(edit one, edit other, state => state.cancel(tx, asked))
   }
 }

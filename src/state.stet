@@ -144,9 +144,28 @@ data StayIndexes {
 
 StayIndexes is store.Indexes<Text, Stay> {
   fn add_keys(edit self, _id: Text, stay: Stay) {
+    claim every id: Text {
+      @visitor.has(id) == ((old self).visitor.has(id) or id == stay.visitor)
+    }
+
+    claim every name: BerthName {
+      @berth.has(name) == ((old self).berth.has(name) or stay.has_leg_in(name))
+    }
+
+    claim every day: Day {
+      @moving_day.has(day) == ((old self).moving_day.has(day) or stay.moves_on(day))
+    }
+
     @visitor.add(stay.visitor)
     for leg in stay.legs { @berth.add(leg.berth) }
-    for day in stay.moving_days() { @moving_day.add(day) }
+    days = stay.moving_days()
+    for at, day in days {
+      invariant every other: Day {
+        @moving_day.has(other) == ((old self).moving_day.has(other) or days[..at].has(other))
+      }
+
+      @moving_day.add(day)
+    }
   }
 }
 
