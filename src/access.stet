@@ -163,13 +163,56 @@ spec fn is_offered_before(one: (BerthName, Berth), other: (BerthName, Berth)) ->
 
 // The best legs that the boat could book for the period, and the nights that have no berth for it.
 pub fn State.plan(self, viewer: Viewer, boat: BoatSize, period: Period, now: Moment) -> Plan {
-  @require_may_search(viewer, period, now)
-  fitting = @berths.all().to_list().filter(((_, berth)) => fit.misfit(boat, berth.space) is none)
-  choices = ranked(fitting).map(((name, berth)) => choice_of(@nights, name, berth, period))
-  Plan {
-    legs: best_legs(choices, period),
-    nights_without_berth: nights_without_berth(choices, period),
+  claim succeeds
+    == ((viewer.rank == Role.visitor.rank or viewer.rank == Role.harbormaster.rank)
+      and period.is_open(@today(now)))
+
+  // A plan can be booked as it's offered, and is for the whole period.
+  claim if succeeds and result.legs.size > 0 {
+    are_joined(result.legs)
+      and spans(result.legs, period)
+      and @can_book(boat, result.legs, @today(now))
   }
+
+  // There's a plan whenever any legs could be booked, and none of those would be fewer.
+  claim if succeeds {
+    every legs: JoinedLegs {
+      if spans(legs, period) and @can_book(boat, legs, @today(now)) {
+        1 <= result.legs.size <= legs.size
+      }
+    }
+  }
+
+  claim if succeeds {
+    every day: Day {
+      result.nights_without_berth.has(day)
+        == (period.from <= day < period.until
+          and every name: BerthName { not @has_room(name, boat, day) })
+    }
+  }
+
+  @require_may_search(viewer, period, now)
+  choices = @choices_for(boat, period)
+  legs = best_legs(choices, period)
+  prove if legs.size > 0 { @can_book(boat, legs, @today(now)) } by {
+    ways_can_be_booked(self, choices, boat, legs, period, @today(now))
+  }
+
+  prove every rival: Legs {
+    if spans(rival, period) and @can_book(boat, rival, @today(now)) {
+      is_way(choices, rival, period.from, period.until)
+    }
+  } by {
+    if spans(rival, period) and @can_book(boat, rival, @today(now)) {
+      bookable_legs_are_a_way(self, choices, boat, rival, period, @today(now))
+    }
+  }
+
+  Plan { legs, nights_without_berth: nights_without_berth(choices, period) }
+}
+
+spec fn spans(legs: [Leg], period: Period) -> Bool {
+  legs.size > 0 and legs[0].arrival == period.from and legs[legs.size - 1].departure == period.until
 }
 
 // ## Stays
