@@ -262,6 +262,14 @@ pub fn State.movements_page(
   day: Day,
   paging: Paging,
 ) -> store.Page<Movement> {
+  claim every item in result.items {
+    @stays.row(item.stay) is some(stay)
+      and item.boat == stay.boat
+      and item.from == stay.berth_on(day - 1)
+      and item.to == stay.berth_on(day)
+      and item.from != item.to
+  }
+
   moving = @stays.all_with_key(it => it.moving_day, day).reversed()
   moving.page<Movement>(paging.cursor, paging.limit, (id, stay) => Movement {
     stay: id,

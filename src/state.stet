@@ -265,6 +265,25 @@ pub proof fn no_night_is_shared(
   }
 }
 
+// On each night from its arrival to its departure, a confirmed stay has one berth booked and no
+// other, and from `today` on its boat fits that berth.
+pub proof fn stay_is_whole(state: State, id: Text, today: Day, night: Day) {
+  require state.is_valid(), state.every_boat_fits(today)
+  claim if state.stays.row(id) is some(stay)
+      and stay.cancellation is none
+      and stay.arrival() <= night < stay.departure() {
+    any leg in stay.legs {
+      leg.arrival <= night < leg.departure
+        and (every name: BerthName {
+          (state.nights.row((name, night)) == some(:booked(id))) == (name == leg.berth)
+        })
+        and if today <= night {
+          state.berths.row(leg.berth) is some(berth) and fit.fits(stay.boat.size, berth.space)
+        }
+    }
+  }
+}
+
 // Whether every night of the period is released, and is `night`.
 fn State.is_all(self, name: BerthName, period: Period, night: Night) -> Bool {
   claim result == every day in period.from..period.until { @nights.row((name, day)) == some(night) }
