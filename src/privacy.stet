@@ -85,6 +85,7 @@ pub fn others_stays_change_no_answer(
       agree(edit one, edit other, state => state.take_back(tx, name, period))
     // Two bookings get different ids, and `book` has its own claim about the rest of its answer.
     :book(boat, legs) => {
+      // Which leg is refused goes by the free nights, and not by who has the others.
       spec today = one.today(tx.now)
       prove every leg in legs {
         one.can_book_leg(boat.size, leg, today) == other.can_book_leg(boat.size, leg, today)
