@@ -1,7 +1,7 @@
 # Absent Berth Sublet Desk
 
 An HTTP service where a marina's berth holders release the nights that they're away, and visiting
-skippers book a berth that fits their boat.
+skippers book a berth that fits their boat, or several to move between.
 
 ## Running it
 
@@ -12,6 +12,15 @@ skippers book a berth that fits their boat.
 `HARBORMASTER_TOKEN` is what the harbormaster signs in with, and needs at least 16 characters. The
 server listens on `HOST` and `PORT` (127.0.0.1 and 8080), and keeps its data in the folder `DATA`
 (data/).
+
+**Keep the machine's clock right, and check `GET /marina` before you open the desk.** If the clock
+is a year ahead, one remeasuring, one handover or any visitor's cancellation makes that date final.
+Nobody can then book, cancel or take back a night of the coming year, even once the clock is right.
+That year's stays look as if they're over, so their berths can be made too small or handed over. The
+only way back is to restore a backup, which loses what was saved since.
+
+Take a backup before you first run this release on older data. Each saved stay becomes a stay of one
+leg, and a release from before legs won't open the data after that.
 
 In the same shell, the harbormaster registers a holder, their berth and a visitor. The holder goes
 cruising, and the visitor finds the berth and books it. Use dates in the next three years.
@@ -35,6 +44,9 @@ The holder can't come home on the 5th (409 `would_evict`), but can on the 6th:
     call $holder /berths/B12/take-back '{"from": "2028-07-05", "until": "2028-07-15"}'
     call $holder /berths/B12/take-back '{"from": "2028-07-06", "until": "2028-07-15"}'
 
+If no one berth is free for a whole stay, `/plan` takes the same query as `/vacancies`, and gives
+`legs` that can be sent to `/stays` with the `boat`.
+
 ## How the desk works
 - **Nights.** A night goes by the date on which it begins, and a period doesn't include the night of
   its last date. So one boat may arrive on the day that another leaves. Nights can be released
@@ -47,11 +59,23 @@ The holder can't come home on the 5th (409 `would_evict`), but can on the 6th:
   deeper than its draft at the lowest tide. Measurements are in meters, with up to two decimals.
 - **Ranking.** The shortest suitable berth comes first, then the narrowest, then the shallowest,
   which leaves large berths for the boats that need them. Ties go by name.
+- **Legs.** A stay has 1 to 8 legs, each a `berth`, an `arrival` and a `departure`. Each begins on
+  the day that the one before ends, in a different berth, or the booking gets 400 `bad_legs`. If a
+  leg would be refused alone, the booking gets the first such refusal, and nothing is booked. A stay
+  always shows its `legs` as they were booked. Its `berth` is the first leg's, and its `arrival` and
+  `departure` span them all. A berth is tied only by the nights that the boat has in it.
+- **Plans.** Of all the ways to spend each night in a free berth that the boat fits, a plan is the
+  one with the fewest legs. Ties go to the smallest sum of the berth's length over the nights, and
+  then to the berth that ranks first on the first night where they differ. `legs` is empty if there's
+  no way within 8 legs. `nights_without_berth` lists the nights on which no fitting berth is free.
+  A plan reserves nothing.
 - **Early returns.** A holder takes back all the nights that they ask for, or none if one is booked.
   They may ask for any nights from tonight on, however far ahead.
 - **Cancellations.** The visitor or the harbormaster may cancel a stay until the day before its
-  departure. Its nights from tonight on are then free for others. Its `status` goes from `confirmed`
-  to `canceled`, or to `cut_short` if its first night has passed.
+  departure. Its nights from tonight on are then free for others, in every berth. Its `status` goes
+  from `confirmed` to `canceled`, or to `cut_short` if its first night has passed.
+- **Movements.** A stay moves on a date if its berth that night differs from the night before. `from`
+  is null for an arrival, and `to` for a departure. Nights given up by canceling don't count.
 
 ## Routes
 Send `Authorization: Bearer TOKEN`, and JSON bodies.
@@ -65,16 +89,18 @@ Send `Authorization: Bearer TOKEN`, and JSON bodies.
 | `POST /people/:id/token` | Harbormaster | Replaces their token |
 | `DELETE /people/:id/token` | Harbormaster | Withdraws their token |
 | `POST /berths` | Harbormaster | `name`, `holder` (an id), `length_m`, `width_m`, `depth_m` |
-| `PUT /berths/:name/measurements` | Harbormaster | `length_m`, `width_m`, `depth_m`. Refused if a confirmed boat would no longer fit |
+| `PUT /berths/:name/measurements` | Harbormaster | `length_m`, `width_m`, `depth_m`. Refused if a boat with a night to come there would no longer fit |
 | `PUT /berths/:name/holder` | Harbormaster | `holder`. Refused while a night to come is booked. Takes back the free ones |
 | `GET /berths`, `GET /berths/:name` | Its holder, harbormaster | Berths and their measurements |
 | `POST /berths/:name/release` | Its holder | `from`, `until` |
 | `POST /berths/:name/take-back` | Its holder | `from`, `until` |
 | `GET /berths/:name/nights` | Its holder, harbormaster | Each released night from today or `?from=`, as `free` or `booked` |
 | `GET /vacancies` | Visitor, harbormaster | `?arrival=`, `departure`, `length_m`, `beam_m`, `draft_m`. All the suitable berths, ranked |
-| `POST /stays` | Visitor | `berth`, `arrival`, `departure`, and a `boat` with `name`, `length_m`, `beam_m`, `draft_m` |
-| `GET /stays`, `GET /stays/:id` | Its visitor, harbormaster | Stays, latest booking first. `?berth=` narrows the list |
+| `GET /plan` | Visitor, harbormaster | The same query. The best `legs`, and the `nights_without_berth` |
+| `POST /stays` | Visitor | A `boat` with `name`, `length_m`, `beam_m`, `draft_m`, and either `legs` or a `berth`, `arrival` and `departure` |
+| `GET /stays`, `GET /stays/:id` | Its visitor, harbormaster | Stays, latest booking first. `?berth=` keeps those with a leg there |
 | `POST /stays/:id/cancel` | Its visitor, harbormaster | The stay as it now is |
+| `GET /movements` | Harbormaster | The movements of today or `?date=`, latest booking first, each with `stay`, `boat`, `from`, `to` |
 | `GET /healthz` | Anyone | Whether the server is ready |
 
 A list is `{"items": […], "next": …}`. Pass `next` as `?cursor=` for the following page, and set
@@ -98,8 +124,10 @@ moves (src/rules.stet):
   night to come in one that it doesn't.
 - A stay only takes nights that were released and free, and each released night to come was released
   by the berth's present holder.
+- A confirmed stay has exactly one berth booked on each night from its arrival to its departure,
+  which is that of its leg.
 - No two stays hold one berth on the same night.
-- A stay keeps its nights unless its visitor or the harbormaster cancels it.
+- A stay keeps its nights, in every leg, unless its visitor or the harbormaster cancels it.
 - Only the holder takes nights back, unless the berth changes hands. Only the harbormaster changes
   berths, people or the time zone.
 - No change touches a night that's past, and the date never goes back before that of the last
@@ -108,6 +136,10 @@ moves (src/rules.stet):
 These are **proved** of the functions that the routes call:
 - A search finds exactly the berths that a visitor's booking would be accepted in at that moment,
   in the order above.
+- A plan's legs cover the dates that were asked for, and a visitor's booking of them would be
+  accepted at that moment. There's a plan whenever any legs could be booked for those dates, and none
+  of those would be fewer. `nights_without_berth` is exactly the nights with no free berth that fits.
+- Each movement that's listed is a real one, with the stay's own boat and berths.
 - A release, a take-back, a booking, a cancellation, a remeasuring or a handover is only refused for
   the reasons on this page: it's the wrong person, berth or stay, or the dates, the fit or the nights
   rule it out.
@@ -129,16 +161,19 @@ These are **proved** of the functions that the routes call:
   Until the clock catches up, ids also show how many bookings and registrations came between them.
 
 These are **checked as each change is saved:** the rules in src/rules.stet about the rows that it
-edits, the limit of 10,000 stays for a visitor, which can refuse a booking that a search offered,
-and that the caller's token hasn't been withdrawn.
+edits, the limit of 10,000 stays for a visitor, which can refuse a booking that a search or a plan
+offered, and that the caller's token hasn't been withdrawn.
 
 These are **only tested**:
 - That any other fair request is accepted, and that a reply shows what was saved.
-- That the lists of stays and of nights, and the replies as they're sent, don't give away another
-  visitor's boat, who they are, where their stay begins or ends, or a stay that they canceled.
-- Sign-in, who may see people, and turning dates and time zones into nights.
+- Which plan wins among those with the fewest legs, and which legs get `bad_legs`.
+- That a day's movements leave none out, and that stays from before legs are read correctly.
+- That plans, the lists of stays and of nights, and the replies as they're sent, don't give away
+  another visitor's boat, who they are, where their stay begins or ends, or a stay that they canceled.
+- Sign-in, who may see people and movements, and turning dates and time zones into nights.
 - That requests which arrive together take effect one at a time, and that what was acknowledged
   survives a crash, a power loss or a full disk.
 
-The tests run the whole server in a simulation, and compare it with a plain model. One runs the
-built program with 1,000 berths that are each released for three years.
+The tests run the whole server in a simulation, and compare it with a plain model. Plans are also
+compared with the best of every possible way. One test runs the built program with 1,000 berths that
+are each released for three years, and has it plan those years in under two seconds.
