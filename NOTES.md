@@ -19,8 +19,8 @@ None.
    of a stay that has other nights there.
 10. A confirmed stay gives my boat exactly one berth, which it fits, on each of its nights. I never
     get part of what I booked.
-11. A plan can be booked as offered at that moment, my limit of stays aside. I'm offered one whenever
-    any legs could be booked.
+11. A plan can be booked as offered at that moment, my limit of stays aside. I'm offered one
+    whenever any legs could be booked.
 12. Only the harbormaster sees the day's movements.
 
 ## Other rules
@@ -45,11 +45,12 @@ None.
 - A holder sees which of their nights are booked, and not by whom. That includes the nights from
   before the berth was theirs.
 - Nobody can take back a date that has been made final, not even the harbormaster.
-- Tonight becomes the past at midnight, so a boat that arrives after that can't book the night that's
-  under way.
+- Tonight becomes the past at midnight, so a boat that arrives after that can't book the night
+  that's under way.
 - Releasing a night twice, or taking back one that isn't released, succeeds and changes nothing.
 - The harbormaster can't release, take back or book nights.
-- A visitor isn't told whose berth it is, or whether a night that isn't free is booked or unreleased.
+- A visitor isn't told whose berth it is, or whether a night that isn't free is booked or
+  unreleased.
 - Withdrawing someone's token leaves their releases and stays in force. A write of theirs that's
   still waiting gets 401 `token_withdrawn`, as it does if the token is replaced.
 - A visitor's 10,000 stays include those that are canceled or over.

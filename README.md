@@ -52,9 +52,9 @@ If no one berth is free for a whole stay, `/plan` takes the same query as `/vaca
   its last date. So one boat may arrive on the day that another leaves. Nights can be released
   and booked from tonight to three years (1,096 nights) ahead, by the date in the marina's time
   zone. That's UTC until the harbormaster sets it.
-- **The past.** Remeasuring a berth, handing it over or canceling a stay makes that day's date final.
-  If a new time zone or the machine's clock then gives an earlier one, the marina keeps its date
-  until the clocks catch up.
+- **The past.** Remeasuring a berth, handing it over or canceling a stay makes that day's date
+  final. If a new time zone or the machine's clock then gives an earlier one, the marina keeps its
+  date until the clocks catch up.
 - **Fit.** A berth must be 0.50 m longer than the boat, 0.40 m wider than its beam, and 0.30 m
   deeper than its draft at the lowest tide. Measurements are in meters, with up to two decimals.
 - **Ranking.** The shortest suitable berth comes first, then the narrowest, then the shallowest,
@@ -66,16 +66,16 @@ If no one berth is free for a whole stay, `/plan` takes the same query as `/vaca
   `departure` span them all. A berth is tied only by the nights that the boat has in it.
 - **Plans.** Of all the ways to spend each night in a free berth that the boat fits, a plan is the
   one with the fewest legs. Ties go to the smallest sum of the berth's length over the nights, and
-  then to the berth that ranks first on the first night where they differ. `legs` is empty if there's
-  no way within 8 legs. `nights_without_berth` lists the nights on which no fitting berth is free.
-  A plan reserves nothing.
+  then to the berth that ranks first on the first night where they differ. `legs` is empty if
+  there's no way within 8 legs. `nights_without_berth` lists the nights on which no fitting berth is
+  free. A plan reserves nothing.
 - **Early returns.** A holder takes back all the nights that they ask for, or none if one is booked.
   They may ask for any nights from tonight on, however far ahead.
 - **Cancellations.** The visitor or the harbormaster may cancel a stay until the day before its
   departure. Its nights from tonight on are then free for others, in every berth. Its `status` goes
   from `confirmed` to `canceled`, or to `cut_short` if its first night has passed.
-- **Movements.** A stay moves on a date if its berth that night differs from the night before. `from`
-  is null for an arrival, and `to` for a departure. Nights given up by canceling don't count.
+- **Movements.** A stay moves on a date if its berth that night differs from the night before.
+  `from` is null for an arrival, and `to` for a departure. Nights given up by canceling don't count.
 
 ## Routes
 Send `Authorization: Bearer TOKEN`, and JSON bodies.
@@ -137,21 +137,23 @@ These are **proved** of the functions that the routes call:
 - A search finds exactly the berths that a visitor's booking would be accepted in at that moment,
   in the order above.
 - A plan's legs cover the dates that were asked for, and a visitor's booking of them would be
-  accepted at that moment. There's a plan whenever any legs could be booked for those dates, and none
-  of those would be fewer. `nights_without_berth` is exactly the nights with no free berth that fits.
+  accepted at that moment. There's a plan whenever any legs could be booked for those dates, and
+  none of those would be fewer. `nights_without_berth` is exactly the nights with no free berth that
+  fits.
 - Each movement that's listed is a real one, with the stay's own boat and berths.
 - A release, a take-back, a booking, a cancellation, a remeasuring or a handover is only refused for
-  the reasons on this page: it's the wrong person, berth or stay, or the dates, the fit or the nights
-  rule it out.
+  the reasons on this page: it's the wrong person, berth or stay, or the dates, the fit or the
+  nights rule it out.
 - Nobody but the harbormaster can look up or list another person's stays, berths or nights.
 - Beyond which nights are booked, another person's stay makes no difference to what a holder or a
   visitor is told about a berth, a search or a single stay, or to why their write is refused
   (src/privacy.stet).
 
 **Where the proofs stop:**
-- They trust sign-in and the store. They don't cover how a route reads a request or writes its reply.
-- "Past" and "to come" go by the marina's date. If the machine's clock runs ahead, a stay can look as
-  if it's over, and its berth can then be made too small or handed over.
+- They trust sign-in and the store. They don't cover how a route reads a request or writes its
+  reply.
+- "Past" and "to come" go by the marina's date. If the machine's clock runs ahead, a stay can look
+  as if it's over, and its berth can then be made too small or handed over.
 - They start from an empty marina. Data from before the date was made final (see "The past") is only
   covered against the date going back from its next remeasuring, handover or cancellation on. So
   after that upgrade, check the date, and save any berth's measurements again.
@@ -169,7 +171,8 @@ These are **only tested**:
 - Which plan wins among those with the fewest legs, and which legs get `bad_legs`.
 - That a day's movements leave none out, and that stays from before legs are read correctly.
 - That plans, the lists of stays and of nights, and the replies as they're sent, don't give away
-  another visitor's boat, who they are, where their stay begins or ends, or a stay that they canceled.
+  another visitor's boat, who they are, where their stay begins or ends, or a stay that they
+  canceled.
 - Sign-in, who may see people and movements, and turning dates and time zones into nights.
 - That requests which arrive together take effect one at a time, and that what was acknowledged
   survives a crash, a power loss or a full disk.
