@@ -99,6 +99,7 @@ Send `Authorization: Bearer TOKEN`, and JSON bodies.
 | `GET /plan` | Visitor, harbormaster | The same query. The best `legs`, and the `nights_without_berth` |
 | `POST /stays` | Visitor | A `boat` with `name`, `length_m`, `beam_m`, `draft_m`, and either `legs` or a `berth`, `arrival` and `departure` |
 | `GET /stays`, `GET /stays/:id` | Its visitor, harbormaster | Stays, latest booking first. `?berth=` keeps those with a leg there |
+| `PUT /stays/:id/boat` | Its visitor, harbormaster | The whole boat: `name`, `length_m`, `beam_m`, `draft_m`. The reply is the stay as it now is |
 | `POST /stays/:id/cancel` | Its visitor, harbormaster | The stay as it now is |
 | `GET /movements` | Harbormaster | The movements of today or `?date=`, latest booking first, each with `stay`, `boat`, `from`, `to` |
 | `GET /healthz` | Anyone | Whether the server is ready |

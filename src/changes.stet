@@ -277,16 +277,43 @@ fn State.require_bookable(self, boat: BoatSize, leg: Leg, today: Day) {
 
   period = leg.require_nights()
   period.require_open(today)
-  berth = error.found(@berths.get(leg.berth))
-  if fit.misfit(boat, berth.space) is some(dimension) {
-    fail error.conflict("The boat's {dimension} is too great for this berth.", code: "does_not_fit")
-  }
+  @require_fit(boat, leg.berth)
 
   // A night that's booked gets the same answer as one that isn't released, since other people's
   // stays are private.
   if not @is_free(leg.berth, period) {
     fail error.conflict("The berth isn't free on all of those nights.", code: "not_free")
   }
+}
+
+fn State.require_fit(self, boat: BoatSize, name: BerthName) {
+  berth = error.found(@berths.get(name))
+  if fit.misfit(boat, berth.space) is some(dimension) {
+    fail error.conflict("The boat's {dimension} is too great for this berth.", code: "does_not_fit")
+  }
+}
+
+fn Stay.require_changeable(self, today: Day) {
+  if @cancellation is not none {
+    fail error.conflict("That stay is already canceled.", code: "already_canceled")
+  }
+
+  if @departure() <= today { fail error.conflict("That stay is over.", code: "stay_over") }
+}
+
+// Replaces the stay's boat. The new one needn't fit a berth that the stay has left for good, which
+// may have been made smaller since.
+pub fn State.correct_boat(edit self, tx: Tx, id: Str, boat: Boat) -> Stay {
+  var stay = @stay(writer_for(tx), id)  // Those who may see a stay are those who may correct it.
+  today = @close_past(tx.now)
+  stay.require_changeable(today)
+  for leg in stay.legs {
+    if today < leg.departure { @require_fit(boat.size, leg.berth) }
+  }
+
+  stay.boat = boat
+  @stays.put(id, stay)
+  stay
 }
 
 // Frees the stay's nights from tonight on, so it also serves a visitor who leaves early.
@@ -303,11 +330,7 @@ pub fn State.cancel(edit self, tx: Tx, id: Str) -> Stay {
   writer = writer_for(tx)
   var stay = @stay(writer, id)  // Those who may see a stay are those who may cancel it.
   today = @close_past(tx.now)
-  if stay.cancellation is not none {
-    fail error.conflict("That stay is already canceled.", code: "already_canceled")
-  }
-
-  if stay.departure() <= today { fail error.conflict("That stay is over.", code: "stay_over") }
+  stay.require_changeable(today)
 
   by: Role = if writer.has_role(:harbormaster) { :harbormaster } else { :visitor }
   stay.cancellation = Cancellation { on: today, by }

@@ -127,19 +127,37 @@ pub State is saved_state.Stored {
     )
     proved require kept_room
 
-    only_canceled = stays.all_changes(before.stays, (_, old_stay, new_stay) => {
+    only_canceled_or_corrected = stays.all_changes(before.stays, (_, old_stay, new_stay) => {
       was = old_stay else return true
       stay = new_stay else return false
-      (is_harbormaster or was.visitor == tx.user_id)
-        and stay.cancellation?.on == today
-        and Stay { ..stay, cancellation: none } == was
+      is_canceled = stay.cancellation?.on == today and Stay { ..stay, cancellation: none } == was
+      is_corrected = was.cancellation is none
+        and today < was.departure()
+        and Stay { ..stay, boat: was.boat } == was
+      (is_harbormaster or was.visitor == tx.user_id) and (is_canceled or is_corrected)
     })
 
     kept_stays = tx.keeps_rule(
-      "a stay only changes when its visitor or the harbormaster cancels it",
-      only_canceled,
+      "a stay only changes when its visitor or the harbormaster cancels it or corrects its boat",
+      only_canceled_or_corrected,
     )
     proved require kept_stays
+
+    corrected_boats_fit = stays.all_changes(before.stays, (_, old_stay, new_stay) => {
+      was = old_stay else return true
+      stay = new_stay else return true
+      stay.boat == was.boat or stay.legs.all(leg => {
+        leg.departure <= today
+          or (berths.get(leg.berth) is some(berth)
+            and fit.misfit(stay.boat.size, berth.space) is none)
+      })
+    })
+
+    kept_corrected_fit = tx.keeps_rule(
+      "a corrected boat fits each berth in which it has a night to come",
+      corrected_boats_fit,
+    )
+    proved require kept_corrected_fit
 
     // A request may break this one, and gets 409.
     tx.guard_rule(

@@ -160,7 +160,8 @@ test "a confirmed visitor isn't put out of a later leg" {
 }
 
 test "a stay is only canceled by its visitor or the harbormaster, and from today" {
-  changed = "a stay only changes when its visitor or the harbormaster cancels it"
+  changed =
+    "a stay only changes when its visitor or the harbormaster cancels it or corrects its boat"
   expect broken_rule("vic", :visitor, state => cancel_vics(edit state, 0)) == ""
   expect broken_rule("boss", :harbormaster, state => cancel_vics(edit state, 0)) == ""
   expect broken_rule("hal", :holder, state => cancel_vics(edit state, 0)) == changed
@@ -168,6 +169,66 @@ test "a stay is only canceled by its visitor or the harbormaster, and from today
   expect broken_rule("vic", :visitor, state => state.stays.remove("vics")) == changed
   expect broken_rule("vic", :visitor, state => add_stay(edit state, "vics", "vic", [in_a1(1, 4)]))
     == changed
+}
+
+fn set_draft(edit state: State, id: Str, draft: fit.Meters, today: Day = 0) {
+  _ = state.stays.update(id, stay => { stay.boat.size.draft = draft })
+  state.closed_before = today
+}
+
+test "only its visitor or the harbormaster corrects a stay's boat, and nothing else changes with it" {
+  changed =
+    "a stay only changes when its visitor or the harbormaster cancels it or corrects its boat"
+  expect broken_rule("vic", :visitor, state => set_draft(edit state, "vics", 1)) == ""
+  expect broken_rule("boss", :harbormaster, state => set_draft(edit state, "vics", 1)) == ""
+  expect broken_rule("val", :visitor, state => set_draft(edit state, "vics", 1)) == changed
+  expect broken_rule("hal", :holder, state => set_draft(edit state, "vics", 1)) == changed
+  expect broken_rule("vic", :visitor, state => {
+    add_stay(edit state, "vics", "vic", [Leg { berth: "B1", arrival: 1, departure: 3 }])
+    set_draft(edit state, "vics", 1)
+  }) == changed
+
+  expect broken_rule("vic", :visitor, state => {
+    cancel_vics(edit state, 0)
+    set_draft(edit state, "vics", 1)
+  }) == changed
+
+  expect broken_rule("vic", :visitor, state => {
+    state.nights.put(("A1", 2), :free)
+    set_draft(edit state, "vics", 1)
+  }) == "a night stays booked while its stay holds it"
+
+  // A stay that's over or canceled keeps its boat.
+  expect broken_rule("vic", :visitor, state => set_draft(edit state, "vics", 1, today: 3), today: 3)
+    == changed
+  var canceled = marina()
+  cancel_vics(edit canceled, 0)
+  expect broken_rule("vic", :visitor, state => set_draft(edit state, "vics", 1), before: canceled)
+    == changed
+}
+
+test "a corrected boat fits every leg that has a night to come" {
+  var before = marina()
+  shoal = Boat { ..tern, size: BoatSize { ..tern.size, draft: 1 } }
+  legs: Legs = [in_a1(3, 4), Leg { berth: "C1", arrival: 4, departure: 5 }, in_a1(5, 6)]
+  add_stay(edit before, "vals", "val", legs, shoal)
+  aground = "a corrected boat fits each berth in which it has a night to come"
+  cases: List<(Day, fit.Meters, Text)> = [
+    (0, 1.7, ""),
+    (0, 1.71, aground),
+    (4, 1.71, aground),
+    (5, 2.2, ""),
+    (5, 2.21, aground),
+  ]
+  for (today, draft, expected) in cases {
+    expect broken_rule(
+      "val",
+      :visitor,
+      state => set_draft(edit state, "vals", draft, today),
+      today,
+      before,
+    ) == expected
+  }
 }
 
 test "a visitor has at most 10,000 stays" {

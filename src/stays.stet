@@ -1,5 +1,5 @@
-// The routes by which a skipper books a berth, sees what they've booked, and cancels, and by which
-// the harbormaster sees which boats move on a day.
+// The routes by which a skipper books a berth, sees what they've booked, corrects its boat and
+// cancels, and by which the harbormaster sees which boats move on a day.
 import error
 import json { Json }
 import time
@@ -14,15 +14,21 @@ pub fn add_routes(edit router: http.Router<Text>) {
   router.write("POST /stays", book)
   router.read("GET /stays", list)
   router.read("GET /stays/:id", show)
+  router.write("PUT /stays/:id/boat", correct_boat)
   router.write("POST /stays/:id/cancel", cancel)
   router.read("GET /movements", movements)
 }
 
-data BoatJson { name: Name, length_m: Meters, beam_m: Meters, draft_m: Meters }
+data BoatJson is Json { name: Name, length_m: Meters, beam_m: Meters, draft_m: Meters }
 
 fn boat_json(boat: Boat) -> BoatJson {
   BoatSize { length, beam, draft } = boat.size
   BoatJson { name: boat.name, length_m: length, beam_m: beam, draft_m: draft }
+}
+
+fn boat_of(sent: BoatJson) -> Boat {
+  BoatJson { name, length_m, beam_m, draft_m } = sent
+  Boat { name, size: BoatSize { length: length_m, beam: beam_m, draft: draft_m } }
 }
 
 // A stay is cut short if it's canceled after its first night.
@@ -105,8 +111,7 @@ fn leg_of(sent: LegJson) -> Leg {
 fn book(caller: SignedIn<Text>, request: Request, booking: Booking) -> Response {
   legs = join_legs(booking.asked_legs().map(leg_of))
   _ = legs[0].require_nights()  // As in every route, `no_nights` comes before `wrong_role`.
-  BoatJson { name, length_m, beam_m, draft_m } = booking.boat
-  boat = Boat { name, size: BoatSize { length: length_m, beam: beam_m, draft: draft_m } }
+  boat = boat_of(booking.boat)
   database.write(request, caller, (state, tx) => {
     (id, stay) = state.book(edit tx, boat, legs)
     Created(view(id, stay)).respond()
@@ -129,6 +134,13 @@ fn list(
 
 fn show(caller: SignedIn<Text>, request: Request, id: Str) -> StayView {
   view(id, database.read(request, state => state.stay(viewer_for(caller), id)))
+}
+
+fn correct_boat(caller: SignedIn<Text>, request: Request, id: Str, sent: BoatJson) -> Response {
+  boat = boat_of(sent)
+  database.write(request, caller, (state, tx) => {
+    http.json_of(200, view(id, state.correct_boat(tx, id, boat)))
+  })
 }
 
 fn cancel(caller: SignedIn<Text>, request: Request, id: Str) -> Response {

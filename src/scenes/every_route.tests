@@ -2,7 +2,7 @@
 import server/access_test { Customer }
 import server/request_search
 import server/scenarios
-import ./helpers { berth_json, booking_json, harbormaster, holder_of, register, with_server }
+import ./helpers { berth_json, booking_json, harbormaster, holder_of, Hull, register, with_server }
 
 // A holder, and a visitor who stays in their berth. There are no `leavers`, since one would have to
 // be able to use the staff's routes too. people.tests covers a token that's withdrawn.
@@ -14,7 +14,8 @@ fn set_up_customer(name: Str) -> Customer {
   _ = visitor.search(2, 4)
   _ = visitor.plan(2, 4)
   _ = visitor.cancel(visitor.book(berth, 2, 4).text_at("id"))
-  _ = visitor.client.post("/stays", booking_json(berth, 5, 8, boat_name: "{name} boat"))
+  stay = visitor.client.post("/stays", booking_json(berth, 5, 8, boat_name: "{name} boat"))
+  _ = visitor.correct(stay.text_at("id"), "{name} boat", Hull { draft: "1.7" })
   next_door = "{name.upper_ascii()}-2"
   _ = harbormaster().post("/berths", berth_json(next_door, holder))
   _ = holder.release(next_door, 1, 20)

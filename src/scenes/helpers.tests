@@ -119,7 +119,7 @@ pub fn plan_json(legs: [Stop], nights_without_berth: [Int] = []) -> Text {
     """
 }
 
-fn boat_json(hull: Hull, name: Str) -> Text {
+pub fn boat_json(hull: Hull, name: Str) -> Text {
   """
     \{"name":"{name}","length_m":{hull.length},"beam_m":{hull.beam},"draft_m":{hull.draft}}
     """
@@ -204,6 +204,10 @@ pub const there_and_back: List<Stop> = [("A", 1, 3), ("B", 3, 5), ("A", 5, 8)]
 // One night in each of A and B in turn, from March 1.
 pub fn to_and_fro(nights: Int) -> List<Stop> {
   List.filled_by(nights, at => (if at % 2 == 0 { "A" } else { "B" }, at + 1, at + 2))
+}
+
+pub fn User.correct(self, stay: Str, name: Str, hull: Hull = Hull {}) -> Reply {
+  @client.put("/stays/{stay}/boat", boat_json(hull, name))
 }
 
 pub fn User.cancel(self, stay: Str) -> Reply { @client.post("/stays/{stay}/cancel", "") }
