@@ -249,5 +249,9 @@ test "a visitor has at most 10,000 stays" {
     _ = state.book(edit tx, tern, [in_a1(night, night + 1)])
     saved_state.run_rules(before, state, edit tx)
     expect (tx.broken_rule?.text() else "") == expected
+
+    // A correction doesn't count as another stay.
+    expect broken_rule("vic", :visitor, full => set_draft(edit full, "vics", 1), before: state)
+      == ""
   }
 }

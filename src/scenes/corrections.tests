@@ -183,3 +183,17 @@ test "the new boat needn't fit a berth that the stay has left for good" {
     expect vic.correct(id, "Skua", skua).status() == 200
   })
 }
+
+test "a retry gets the first reply, and doesn't undo a later correction" {
+  with_server(() => {
+    Marina { vic, id, .. } = open_marina()
+    retrying = User { ..vic, client: vic.client.with_header("idempotency-key", "key") }
+    first = retrying.correct(id, "Petrel", petrel)
+    later = vic.correct(id, "Puffin")
+    kill()
+    start([])
+    retry = retrying.correct(id, "Petrel", petrel)
+    expect retry.status() == 200 and retry.body == first.body
+    expect shown(id).body == later.body
+  })
+}

@@ -3,7 +3,8 @@
 import tasks
 import server/scenarios { power_loss, Reply, start }
 import ./helpers {
-  booking_json, chart, column, five_berths, harbormaster, holder_of, register, User, with_server,
+  booking_json, chart, column, five_berths, harbormaster, holder_of, Hull, register, set_depth,
+  User, with_server,
 }
 
 test "whatever fails, a release or a return is all or nothing, and is kept if it was acknowledged"
@@ -99,5 +100,48 @@ test "whatever fails, and whoever else wants a leg's night, a visitor gets every
     if vics.end is :status(201) { expect visitors == [vic.id] }
     if vals.end is :status(201) { expect visitors == [val.id] }
     if taken_back.end is :status(204) { expect chart("B").size == 2 }
+  })
+}
+
+test "whatever fails, a correction keeps its nights, and can't race a remeasuring into running aground"
+    with scenarios {
+  with_server(() => {
+    _ = holder_of("A1").release("A1", 1, 4)
+    (vic, val) = (register("vic", "visitor"), register("val", "visitor"))
+    id = vic.book("A1", 1, 3).text_at("id")
+    (corrected, remeasured, _) = simulate(() => {
+      tasks.all(
+        () => vic.correct(id, "Skua", Hull { draft: "2.2" }),
+        () => set_depth("A1", "2.1"),
+        () => val.book("A1", 2, 4),
+      )
+    })
+
+    power_loss()
+    start([])
+    stay = vic.client.get("/stays/{id}")
+    boat = "{stay.text_at("boat.name")} {stay.json_at("boat.draft_m")}"
+    depth = harbormaster().get("/berths/A1").json_at("depth_m")
+    expect [("Tern 1.80", "2.50"), ("Skua 2.20", "2.50"), ("Tern 1.80", "2.10")].has((boat, depth))
+    if corrected.end is :status(200) { expect boat == "Skua 2.20" }
+    if remeasured.end is :status(200) { expect depth == "2.10" }
+    expect column(harbormaster().get("/stays"), "id") == [id] and chart("A1") == "XXo"
+  })
+}
+
+test "whatever fails, a correction and a cancellation don't undo each other" with scenarios {
+  with_server(() => {
+    _ = holder_of("A1").release("A1", 1, 4)
+    vic = register("vic", "visitor")
+    id = vic.book("A1", 1, 3).text_at("id")
+    (corrected, canceled) =
+      simulate(() => tasks.all(() => vic.correct(id, "Petrel"), () => vic.cancel(id)))
+
+    power_loss()
+    start([])
+    stay = vic.client.get("/stays/{id}")
+    expect [("confirmed", "XXo"), ("canceled", "ooo")].has((stay.text_at("status"), chart("A1")))
+    if corrected.end is :status(200) { expect stay.text_at("boat.name") == "Petrel" }
+    if canceled.end is :status(200) { expect stay.body == canceled.body }
   })
 }

@@ -1,6 +1,6 @@
 import server/scenarios { day, kill, move_clock, power_loss, start }
 import ./helpers {
-  chart, column, hand_over, harbormaster, holder_of, march, refusal, register, set_depth,
+  chart, column, hand_over, harbormaster, holder_of, Hull, march, refusal, register, set_depth,
   set_time_zone, with_server,
 }
 
@@ -101,12 +101,30 @@ test "a stay that was cut short doesn't get a night back" with scenarios {
   })
 }
 
+test "a corrected boat doesn't get a night back in a berth that it has outgrown" with scenarios {
+  mover = each(Mover.all)
+  with_server(() => {
+    mover.go_back()
+    _ = holder_of("A1").release("A1", 0, 1)
+    _ = holder_of("B1", "hope").release("B1", 1, 2)
+    expect set_depth("A1", "2.1").status() == 200
+    vic = register("vic", "visitor")
+    id = vic.book_legs([("A1", 0, 1), ("B1", 1, 2)]).text_at("id")
+
+    mover.go_forward()
+    expect vic.correct(id, "Skua", Hull { draft: "2.2" }).status() == 200
+    mover.go_back()
+    expect today() == "{march(1)}"
+  })
+}
+
 test "a wrong date can be put right, if nothing has relied on it" with scenarios {
   mover = each(Mover.all)
   with_server(() => {
     (hal, vic) = (holder_of("A1"), register("vic", "visitor"))
     _ = hal.release("A1", 1, 4)
-    _ = vic.book("A1", 1, 2)
+    id = vic.book("A1", 1, 2).text_at("id")
+    expect refusal(vic.correct(id, "Skua", Hull { draft: "3" })) == "409 does_not_fit"
     expect set_depth("A1", "1").status() == 409
     mover.go_back()
     expect today() == "{march(0)}"

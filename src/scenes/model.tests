@@ -3,8 +3,8 @@
 import json
 import server/scenarios { day, kill, move_clock, start }
 import ./helpers {
-  chart, column, harbormaster, holder_of, Hull, legs_of, march, movements, plan_json, register,
-  set_time_zone, User, with_server,
+  chart, column, harbormaster, holder_of, Hull, legs_of, march, movements, plan_json, refusal,
+  register, set_time_zone, User, with_server,
 }
 
 // Few values, so that actions often meet. They're counted from today, so that a long run doesn't
@@ -31,6 +31,7 @@ type Action =
   | take_back(Which, Plan)
   | book(Which, Plan, is_deep: Bool)
   | book_legs(Which, Plan, moves: Moves, is_deep: Bool)
+  | correct(u8, is_deep: Bool)
   | cancel(u8)
   | remeasure(Which, is_deep: Bool)
   | hand_over(Which)
@@ -50,7 +51,7 @@ data ModelBerth {
 }
 
 // `nights` has the berth for each night.
-data ModelStay { id: Text, is_deep: Bool, nights: Map<Int, Which> }
+data ModelStay { id: Text, is_deep: Bool, nights: Map<Int, Which>, is_canceled: Bool = false }
 
 // It's always morning in UTC, and so still the day before in Etc/GMT+12.
 data Model {
@@ -190,11 +191,31 @@ fn Model.play(edit self, action: Action, holders: [User], visitor: User) {
       expect reply.status() == @status(dates, is_free, 201)
       if reply.status() == 201 { @add_stay(reply.text_at("id"), is_deep, dates.first, berths) }
     }
+    :correct(choice, is_deep) => if not @stays.is_empty() {
+      at = @stays.size - 1 - Int(choice) % @stays.size
+      reply = visitor.correct(@stays[at].id, "Tern", hull_of(is_deep))
+      to_come = @berths_to_come(@stays[at])
+      if @stays[at].is_canceled {
+        expect refusal(reply) == "409 already_canceled"
+      } else if to_come.is_empty() {
+        expect refusal(reply) == "409 stay_over"
+      } else if is_deep and to_come.any(berth => not @berths[berth].is_deep) {
+        expect refusal(reply) == "409 does_not_fit"
+      } else {
+        expect reply.status() == 200
+        @stays[at].is_deep = is_deep
+        @final_day = @today()
+      }
+    }
     :cancel(choice) => if not @stays.is_empty() {
       (at, today) = (@stays.size - 1 - Int(choice) % @stays.size, @today())
       status = visitor.cancel(@stays[at].id).status()
       expect status == if @berths_to_come(@stays[at]).is_empty() { 409 } else { 200 }
-      if status == 200 { @final_day = today }
+      if status == 200 {
+        @final_day = today
+        @stays[at].is_canceled = true
+      }
+
       @stays[at].nights.retain((night, _) => night < today)
     }
     :remeasure(berth, is_deep) => {
@@ -255,5 +276,9 @@ test "the server agrees with a plain model of the marina" (actions: Actions) wit
     }
 
     for date in 0..model.utc_day + 10 { expect movements(date) == model.movements(date) }
+    for stay in model.stays {
+      expect visitor.client.get("/stays/{stay.id}").json_at("boat.draft_m")
+        == if stay.is_deep { "2.20" } else { "1.20" }
+    }
   })
 }

@@ -22,6 +22,8 @@ fn Marina.outsiders(self) -> List<TestClient> { [@hal.client, @val.client, anony
 // The requests that a stay on nights 4 and 5 could affect, and that have to be put together right.
 fn Marina.probe(self, secret: Reply) {
   for outsider in [copy @val, copy @hal] {
+    _ = outsider.correct(secret.text_at("id"), "Tern")
+    _ = outsider.correct(secret.text_at("id"), "Whale", Hull { length: "30" })
     _ = outsider.cancel(secret.text_at("id"))
     _ = outsider.search(4, 6)
     _ = outsider.plan(4, 6)
@@ -44,6 +46,16 @@ test "neither the holder nor another visitor can tell what boat is booked" {
         () => vic.post("/stays", booking_json("A1", 4, 6, Hull { length: "7" }, "Puffin")),
       )
     )
+  })
+}
+
+test "neither the holder nor another visitor can tell that a boat was corrected" {
+  two_worlds.run(with_server, worlds => {
+    marina = open_marina(edit worlds)
+    id = marina.vic.book("A1", 4, 6).text_at("id")
+    marina.probe(worlds.secretly(owner: marina.vic.client, outsiders: marina.outsiders(), () => {
+      marina.vic.correct(id, "Puffin", Hull { length: "7" })
+    }))
   })
 }
 
@@ -99,6 +111,7 @@ test "another visitor can't tell a booked night from one that its holder took ba
     _ = val.search(4, 6)
     _ = val.plan(4, 6)
     _ = val.book("A1", 4, 6)
+    _ = val.correct(val.client.get("/stays").text_at("items.0.id"), "Petrel")
   })
 }
 
