@@ -287,10 +287,16 @@ fn State.require_bookable(self, boat: BoatSize, leg: Leg, today: Day) {
 }
 
 fn State.require_fit(self, boat: BoatSize, name: BerthName) {
+  claim succeeds == @fits_berth(boat, name)
+
   berth = error.found(@berths.get(name))
   if fit.misfit(boat, berth.space) is some(dimension) {
     fail error.conflict("The boat's {dimension} is too great for this berth.", code: "does_not_fit")
   }
+}
+
+spec fn State.fits_berth(self, boat: BoatSize, name: BerthName) -> Bool {
+  @berths.row(name) is some(berth) and fit.fits(boat, berth.space)
 }
 
 fn Stay.require_changeable(self, today: Day) {
@@ -304,16 +310,61 @@ fn Stay.require_changeable(self, today: Day) {
 // Replaces the stay's boat. The new one needn't fit a berth that the stay has left for good, which
 // may have been made smaller since.
 pub fn State.correct_boat(edit self, tx: Tx, id: Str, boat: Boat) -> Stay {
+  claim succeeds
+    == ((old self).stays.row(id) is some(was)
+      and (was.visitor == tx.user_id or tx.role == Role.harbormaster.rank)
+      and was.cancellation is none
+      and (old self).today(tx.now) < was.departure()
+      and (old self).fits_nights_to_come(boat.size, was, (old self).today(tx.now)))
+  claim if succeeds {
+    (old self).stays.row(id) is some(was)
+      and result == Stay { ..was, boat }
+      and @stays.row(id) == some(result)
+  }
+
+  // Nobody loses a night or is moved, and every other stay keeps its boat.
+  claim every key: (BerthName, Day) { @nights.row(key) == (old self).nights.row(key) }
+  claim every other: Text {
+    other == id or @stays.row(other) == (old self).stays.row(other)
+  }
+
   var stay = @stay(writer_for(tx), id)  // Those who may see a stay are those who may correct it.
   today = @close_past(tx.now)
   stay.require_changeable(today)
-  for leg in stay.legs {
-    if today < leg.departure { @require_fit(boat.size, leg.berth) }
+  if @first_misfit_leg(boat.size, stay.legs, today) is some(at) {
+    leg = stay.legs[at]
+
+    // This is a night to come on which the boat wouldn't fit.
+    prove stay.berth_on(max(today, leg.arrival)) == some(leg.berth)
+    @require_fit(boat.size, leg.berth)  // This fails, and says why.
   }
 
   stay.boat = boat
   @stays.put(id, stay)
   stay
+}
+
+spec fn State.fits_nights_to_come(self, boat: BoatSize, stay: Stay, today: Day) -> Bool {
+  every night: Day {
+    if today <= night and stay.berth_on(night) is some(name) { @fits_berth(boat, name) }
+  }
+}
+
+// The first leg that has a night to come in a berth that the boat doesn't fit.
+fn State.first_misfit_leg(self, boat: BoatSize, legs: [Leg], today: Day) -> Size? {
+  claim every at in 0..(result else legs.size) {
+    legs[at].departure <= today or @fits_berth(boat, legs[at].berth)
+  }
+
+  claim if result is some(at) {
+    at < legs.size and today < legs[at].departure and not @fits_berth(boat, legs[at].berth)
+  }
+
+  legs.find_where(leg => {
+    if leg.departure <= today { return false }
+    @require_fit(boat, leg.berth) catch _ { return true }
+    false
+  })
 }
 
 // Frees the stay's nights from tonight on, so it also serves a visitor who leaves early.

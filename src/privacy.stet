@@ -14,6 +14,7 @@ pub type Question =
   | release(BerthName, Period)
   | take_back(BerthName, Period)
   | book(Boat, JoinedLegs)
+  | correct_boat(Text, Boat)
   | cancel(Text)
 
 // Where a stay is stored: in its own row, which may be absent, and as the id on each of its nights.
@@ -95,6 +96,8 @@ pub fn others_stays_change_no_answer(
         == other.first_refused_leg(boat.size, legs, today)
       agree(edit one, edit other, state => { _ = state.book(edit tx, boat, legs) })
     }
+    :correct_boat(asked, boat) =>
+      agree(edit one, edit other, state => state.correct_boat(tx, asked, boat))
     :cancel(asked) => agree(edit one, edit other, state => state.cancel(tx, asked))
   }
 }
