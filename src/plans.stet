@@ -110,6 +110,7 @@ fn step_back(edit ways: List<Way?>, choices: [Choice], best: Way, day: Day, unti
   }
 
   for rank, choice in choices {
+    // The ways that have been stepped back now begin on `day`.
     invariant every done in 0..rank { is_way_from(choices, done, ways[done], day, until) }
 
     staying = ways[rank].take()
@@ -127,9 +128,10 @@ fn best_legs(choices: [Choice], period: Period) -> List<Leg> {
 
   var best = Way {}, ways = List<Way?>.filled(choices.size, none)
   for day in reverse period.from..period.until {
-    // Each way that's kept is a real one, and no rival has fewer legs left than the way in its
-    // berth.
+    // Each way that's kept is a real one.
     invariant are_ways(choices, ways, day, period.until)
+
+    // No rival has fewer legs left than the way in its berth.
     invariant every rival: Legs {
       if is_way(choices, rival, period.from, period.until) {
         match_rival(choices, ways, rival, day)
