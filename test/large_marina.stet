@@ -19,8 +19,10 @@ data Registered is Json { id: Text, token: Text }
 data Item {}
 data Listing is Json { items: List<Item> }
 data Leg is Json { berth: Text, arrival: time.Date, departure: time.Date }
-data Boat { name: Text = "Tern", length_m: Int = 10, beam_m: Int = 3, draft_m: Int = 2 }
+data Boat is Json { name: Text = "Tern", length_m: Int = 10, beam_m: Int = 3, draft_m: Int = 2 }
 data Booking is Json { boat: Boat, legs: List<Leg> }
+data ShownBoat { name: Text }
+data Stay is Json { id: Text, boat: ShownBoat, legs: List<Leg> }
 data Plan is Json { legs: List<Leg>, nights_without_berth: List<time.Date> }
 
 // Starts the server, and waits until it says that it's ready.
@@ -90,12 +92,22 @@ fn plan_in_time(visitor: Registered, arrival: time.Date, departure: time.Date) -
 }
 
 // Books the whole period in berths B1 to B8.
-fn book_eight_legs(visitor: Registered, arrival: time.Date, departure: time.Date) {
+fn book_eight_legs(visitor: Registered, arrival: time.Date, departure: time.Date) -> Stay {
   move =
     List.filled_by(8, at => arrival.plus_days(at * 137) else panic("that's a date")) + [departure]
   legs =
     List.filled_by(8, at => Leg { berth: "B{at + 1}", arrival: move[at], departure: move[at + 1] })
-  _ = client(visitor.token).post("/stays", :json(json.encode(Booking { boat: Boat {}, legs })))
+  client(visitor.token).post_json<Stay>("/stays", json.encode(Booking { boat: Boat {}, legs }))
+}
+
+fn correct_to_huge_boat(visitor: Registered, stay: Stay) {
+  boat = Boat { name: "n".repeat(320), length_m: 999, beam_m: 999, draft_m: 999 }
+  request = web.Request { method: "PUT", body: :json(json.encode(boat)) }
+  _ = client(visitor.token).request("/stays/{stay.id}/boat", request)
+  shown = client(visitor.token).get_json<Stay>("/stays/{stay.id}")
+  if shown.boat.name != boat.name or shown.legs != stay.legs {
+    panic("a correction should change the boat, and keep the legs")
+  }
 }
 
 fn main() {
@@ -122,7 +134,7 @@ fn main() {
   }
 
   if plan_in_time(skippers[0], from, until) != ["B1"] { panic("the first free berth should do") }
-  book_eight_legs(skippers[0], from, until)
+  correct_to_huge_boat(skippers[0], book_eight_legs(skippers[0], from, until))
   if count_vacancies(skippers[0], from, until) != berth_count - 9 { panic("a leg isn't booked") }
 
   if exec.stop(server, :term, 30s) is not :exited(0) { panic("the server didn't stop cleanly") }
