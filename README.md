@@ -14,10 +14,10 @@ server listens on `HOST` and `PORT` (127.0.0.1 and 8080), and keeps its data in 
 (data/).
 
 **Keep the machine's clock right, and check `GET /marina` before you open the desk.** If the clock
-is a year ahead, one remeasuring, one handover or any visitor's cancellation makes that date final.
-Nobody can then book, cancel or take back a night of the coming year, even once the clock is right.
-That year's stays look as if they're over, so their berths can be made too small or handed over. The
-only way back is to restore a backup, which loses what was saved since.
+is a year ahead, one remeasuring, one handover or any visitor's cancellation or correction of a boat
+makes that date final. Nobody can then book, cancel or take back a night of the coming year, even
+once the clock is right. That year's stays look as if they're over, so their berths can be made too
+small or handed over. The only way back is to restore a backup, which loses what was saved since.
 
 Take a backup before you first run this release on older data. Each saved stay becomes a stay of one
 leg, and a release from before legs won't open the data after that.
@@ -52,9 +52,9 @@ If no one berth is free for a whole stay, `/plan` takes the same query as `/vaca
   its last date. So one boat may arrive on the day that another leaves. Nights can be released
   and booked from tonight to three years (1,096 nights) ahead, by the date in the marina's time
   zone. That's UTC until the harbormaster sets it.
-- **The past.** Remeasuring a berth, handing it over or canceling a stay makes that day's date
-  final. If a new time zone or the machine's clock then gives an earlier one, the marina keeps its
-  date until the clocks catch up.
+- **The past.** Remeasuring a berth, handing it over, canceling a stay or correcting its boat makes
+  that day's date final. If a new time zone or the machine's clock then gives an earlier one, the
+  marina keeps its date until the clocks catch up.
 - **Fit.** A berth must be 0.50 m longer than the boat, 0.40 m wider than its beam, and 0.30 m
   deeper than its draft at the lowest tide. Measurements are in meters, with up to two decimals.
 - **Ranking.** The shortest suitable berth comes first, then the narrowest, then the shallowest,
@@ -74,6 +74,11 @@ If no one berth is free for a whole stay, `/plan` takes the same query as `/vaca
 - **Cancellations.** The visitor or the harbormaster may cancel a stay until the day before its
   departure. Its nights from tonight on are then free for others, in every berth. Its `status` goes
   from `confirmed` to `canceled`, or to `cut_short` if its first night has passed.
+- **Corrections.** The visitor or the harbormaster may correct a stay's boat any number of times
+  until the day before its departure, unless the stay is canceled or cut short. The new boat has to
+  fit each berth in which the stay has a night from tonight on, or it gets 409 `does_not_fit` and
+  the stay is left as it was. Nothing else about the stay changes. It then shows the new boat
+  everywhere, even in past movements.
 - **Movements.** A stay moves on a date if its berth that night differs from the night before.
   `from` is null for an arrival, and `to` for a departure. Nights given up by canceling don't count.
 
@@ -121,18 +126,20 @@ exists and whether their boat fits it.
 ## What's proved, and what's tested
 These are **proved** of every change that any route can save, however the clock or the time zone
 moves (src/rules.stet):
-- A boat is only confirmed in a berth that it fits, with the clearances above, and it never has a
-  night to come in one that it doesn't.
+- A boat is only booked into a berth that it fits, with the clearances above, and it never has a
+  night to come in one that it doesn't, even after a correction.
 - A stay only takes nights that were released and free, and each released night to come was released
   by the berth's present holder.
 - A confirmed stay has exactly one berth booked on each night from its arrival to its departure,
   which is that of its leg.
 - No two stays hold one berth on the same night.
 - A stay keeps its nights, in every leg, unless its visitor or the harbormaster cancels it.
+- Only its visitor or the harbormaster changes a stay's boat, and not once it's canceled or over.
+  The stay then keeps its visitor, its legs, its status and its nights.
 - Only the holder takes nights back, unless the berth changes hands. Only the harbormaster changes
   berths, people or the time zone.
 - No change touches a night that's past, and the date never goes back before that of the last
-  remeasuring, handover or cancellation.
+  remeasuring, handover, cancellation or correction.
 
 These are **proved** of the functions that the routes call:
 - A search finds exactly the berths that a visitor's booking would be accepted in at that moment,
@@ -142,9 +149,10 @@ These are **proved** of the functions that the routes call:
   none of those would be fewer. `nights_without_berth` is exactly the nights with no free berth that
   fits.
 - Each movement that's listed is a real one, with the stay's own boat and berths.
-- A release, a take-back, a booking, a cancellation, a remeasuring or a handover is only refused for
-  the reasons on this page: it's the wrong person, berth or stay, or the dates, the fit or the
-  nights rule it out.
+- A release, a take-back, a booking, a cancellation, a correction, a remeasuring or a handover is
+  only refused for the reasons on this page: it's the wrong person, berth or stay, or the dates, the
+  fit or the nights rule it out.
+- A correction saves the boat that it's given, and changes no other stay and no night.
 - Nobody but the harbormaster can look up or list another person's stays, berths or nights.
 - Beyond which nights are booked, another person's stay makes no difference to what a holder or a
   visitor is told about a berth, a search or a single stay, or to why their write is refused
@@ -156,8 +164,8 @@ These are **proved** of the functions that the routes call:
 - "Past" and "to come" go by the marina's date. If the machine's clock runs ahead, a stay can look
   as if it's over, and its berth can then be made too small or handed over.
 - They start from an empty marina. Data from before the date was made final (see "The past") is only
-  covered against the date going back from its next remeasuring, handover or cancellation on. So
-  after that upgrade, check the date, and save any berth's measurements again.
+  covered against the date going back from its next remeasuring, handover, cancellation or
+  correction on. So after that upgrade, check the date, and save any berth's measurements again.
 - Times aren't secret. An id shows when it was made, and sorts after the one before. So a visitor
   can tell that somebody booked or was registered in the same millisecond as they did. If the clock
   or the time zone goes back, an id or the marina's date can show when the last such change was.
@@ -170,6 +178,8 @@ offered, and that the caller's token hasn't been withdrawn.
 These are **only tested**:
 - That any other fair request is accepted, and that a reply shows what was saved.
 - Which plan wins among those with the fewest legs, and which legs get `bad_legs`.
+- Which refusal a correction gets, and that a corrected stay keeps its place in the lists and
+  doesn't count again toward the limit.
 - That a day's movements leave none out, and that stays from before legs are read correctly.
 - That plans, the lists of stays and of nights, and the replies as they're sent, don't give away
   another visitor's boat, who they are, where their stay begins or ends, or a stay that they
