@@ -126,8 +126,8 @@ exists and whether their boat fits it.
 ## What's proved, and what's tested
 These are **proved** of every change that any route can save, however the clock or the time zone
 moves (src/rules.stet):
-- A boat is only booked into a berth that it fits, with the clearances above, and it never has a
-  night to come in one that it doesn't, even after a correction.
+- A boat is only booked into a berth that it fits, with the clearances above. It still fits on each
+  night to come after a correction or a remeasuring.
 - A stay only takes nights that were released and free, and each released night to come was released
   by the berth's present holder.
 - A confirmed stay has exactly one berth booked on each night from its arrival to its departure,
@@ -138,34 +138,38 @@ moves (src/rules.stet):
   The stay then keeps its visitor, its legs, its status and its nights.
 - Only the holder takes nights back, unless the berth changes hands. Only the harbormaster changes
   berths, people or the time zone.
-- No change touches a night that's past, and the date never goes back before that of the last
-  remeasuring, handover, cancellation or correction.
+- No change touches a night that's past. Once an existing berth or stay has been changed, the date
+  never goes back before that day.
 
 These are **proved** of the functions that the routes call:
 - A search finds exactly the berths that a visitor's booking would be accepted in at that moment,
   in the order above.
 - A plan's legs cover the dates that were asked for, and a visitor's booking of them would be
-  accepted at that moment. There's a plan whenever any legs could be booked for those dates, and
-  none of those would be fewer. `nights_without_berth` is exactly the nights with no free berth that
+  accepted at that moment. If any one stay could be booked for those dates, there's a plan, and it
+  has the fewest legs possible. `nights_without_berth` is exactly the nights with no free berth that
   fits.
 - Each movement that's listed is a real one, with the stay's own boat and berths.
 - A release, a take-back, a booking, a cancellation, a correction, a remeasuring or a handover is
   only refused for the reasons on this page: it's the wrong person, berth or stay, or the dates, the
   fit or the nights rule it out.
 - A correction saves the boat that it's given, and changes no other stay and no night.
-- Nobody but the harbormaster can look up or list another person's stays, berths or nights.
-- Beyond which nights are booked, another person's stay makes no difference to what a holder or a
-  visitor is told about a berth, a search or a single stay, or to why their write is refused
+- Nobody but the harbormaster can look up or list another person's stays or berths, or ask for the
+  nights of another person's berth. Two parts of this are only tested: that a berth's list of nights
+  has no other berth's in it, and that only the harbormaster sees the movements.
+- When a holder or a visitor looks up a berth or a stay, searches, or has a write refused, the
+  answer gives away nothing about anyone else's stay, except which nights are booked
   (src/privacy.stet).
 
 **Where the proofs stop:**
 - They trust sign-in and the store. They don't cover how a route reads a request or writes its
   reply.
+- Fit goes by the measurements that were saved. If a correction is refused because the real boat is
+  too large, the stay is still confirmed, with the old boat, until someone cancels it.
 - "Past" and "to come" go by the marina's date. If the machine's clock runs ahead, a stay can look
   as if it's over, and its berth can then be made too small or handed over.
-- They start from an empty marina. Data from before the date was made final (see "The past") is only
-  covered against the date going back from its next remeasuring, handover, cancellation or
-  correction on. So after that upgrade, check the date, and save any berth's measurements again.
+- They start from an empty marina. If your data is from a release that didn't make dates final (see
+  "The past"), its past nights can come back until a date is made final. So after that upgrade,
+  check the date, and save any berth's measurements again.
 - Times aren't secret. An id shows when it was made, and sorts after the one before. So a visitor
   can tell that somebody booked or was registered in the same millisecond as they did. If the clock
   or the time zone goes back, an id or the marina's date can show when the last such change was.
@@ -180,11 +184,12 @@ These are **only tested**:
 - Which plan wins among those with the fewest legs, and which legs get `bad_legs`.
 - Which refusal a correction gets, and that a corrected stay keeps its place in the lists and
   doesn't count again toward the limit.
+- That saving the same boat or the same measurements again also makes the date final.
 - That a day's movements leave none out, and that stays from before legs are read correctly.
 - That plans, the lists of stays and of nights, and the replies as they're sent, don't give away
   another visitor's boat, who they are, where their stay begins or ends, or a stay that they
   canceled.
-- Sign-in, who may see people and movements, and turning dates and time zones into nights.
+- Sign-in, who may see the list of people, and turning dates and time zones into nights.
 - That requests which arrive together take effect one at a time, and that what was acknowledged
   survives a crash, a power loss or a full disk.
 
