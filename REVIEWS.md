@@ -43,3 +43,51 @@ Each of these was seen. README.md or NOTES.md names all but the last, but they c
    place instead, and saw one of their two stays there. The harbormaster gets the first page. A
    berth's nights also carry on when `?from=` changes. This isn't counted as a bug, since it can
    fairly be called the same list, and a client that keeps its query the same misses nothing.
+
+## 2027-01-06, a second look at the same code (12ffc0a)
+**No bug found.** This review looked where the last one didn't. Its seven questions still stand.
+
+### What was tried
+On the built program:
+- **Upgrades.** Two releases from before legs (ed833c0 and 090d5a7) each saved 260 stays, and were
+  stopped or killed. This release kept the stays, nights, tokens, idempotency keys and a cursor, and
+  listed every movement. The old releases then refused the data, and left it whole.
+- **Damaged or replaced data.** Each file was removed, emptied, cut short or had a bit flipped. The
+  server had every stay or refused to start, except in item 1 below. With the folder moved, removed
+  or overwritten while in use, writes got 503 at once, or after two more for a move. Reaching the
+  folder through a link didn't let a second server in.
+- **Long histories and heavy callers.** With 96,000 canceled stays in one berth, remeasuring it took
+  0.2 s and a restart 1 s. One visitor sent 300 three-year plans or searches at once, at 1,000
+  berths. Some of those timed out, and another visitor was still answered in 20 ms.
+- **Retries and tokens.** One key from two visitors, a retry after a token was replaced or a berth
+  was handed over, and a new harbormaster's token. No token appeared in the log.
+- README.md's example as written, repeated fields, berth names that begin alike, the years 0000 and
+  9999, and today's date in 598 time zones.
+
+Through a caller of `calendar.day_at`: each midnight of 2027, 2028 and 2038 in 12 zones, some of
+which change their clocks at midnight. Ten agreed with Python. Havana and Casablanca differed by an
+hour for part of the time. The likely cause is that the program's zone data (2026f) is newer than
+Python's (2025b), but that wasn't confirmed.
+
+Not tried: the toolchain's backup and restore, whose guide this copy of Stet leaves out.
+
+### For the owner to decide
+Each of these was seen, and neither README.md nor NOTES.md names it. None is counted as a bug, since
+each is how the server library stores data, reads requests or holds off callers.
+1. **A copy of the data that's cut short can lose stays almost silently.** After 50 bookings and a
+   kill, the journal was cut to three quarters. The server started with 24 stays, and logged only
+   that it had removed 165 incomplete bytes. After a clean stop, it refuses the same cut and says
+   what's missing. README.md relies on backups twice, and doesn't say how to take one.
+2. **A cancellation ignores its body.** A visitor with January 7 to 14 sent `{"from": "2027-01-11"}`
+   to `/stays/:id/cancel`, as if to leave early. The whole stay was canceled, and another visitor
+   then booked its first nights. A correction with that extra field gets 400. Should this too?
+3. **A misspelled query is ignored.** `/movements?day=` with tomorrow's date gave today's empty
+   list, though a boat arrived tomorrow. The reply doesn't say which date it's for.
+4. **`/healthz` says `ok` while nothing can be saved.** It did so while every booking got 503
+   because the data folder had gone. A restart then opened an empty marina, with only a warning in
+   the log. Setting `DATA_THERE=1` is the library's way to refuse that, and README.md omits it.
+5. **Corrections can fill a small machine's memory,** since they have no limit and each reply is
+   kept for retries. With `STET_MEMORY=256M`, one visitor sent 100,000 with new idempotency keys in
+   a minute, and then got 429. After a second visitor sent 4,000 more, others' bookings and releases
+   got 507. Cancellations and take-backs still worked, and so did the rest 20 s after both tokens
+   were withdrawn.
