@@ -1,7 +1,7 @@
 import server/scenarios { day, kill, move_clock, power_loss, start }
 import ./helpers {
-  chart, column, hand_over, harbormaster, holder_of, Hull, march, refusal, register, set_depth,
-  set_time_zone, with_server,
+  chart, column, five_berths, hand_over, harbormaster, holder_of, Hull, march, refusal, register,
+  set_depth, set_time_zone, with_server,
 }
 
 // A scene starts on 2027-03-01, just after 09:00 UTC.
@@ -129,6 +129,67 @@ test "a wrong date can be put right, if nothing has relied on it" with scenarios
     mover.go_back()
     expect today() == "{march(0)}"
     expect hal.release("A1", 0, 1).status() == 204 and vic.book("A1", 0, 1).status() == 201
+  })
+}
+
+test "a clock that's a year ahead can be put right after a far-off stay is corrected and canceled"
+    with scenarios {
+  with_server(() => {
+    _ = holder_of("A1").release("A1", 1, 400)
+    vic = register("vic", "visitor")
+    id = vic.book("A1", 387, 390).text_at("id")
+    move_clock(day * 365)
+    expect vic.correct(id, "Petrel").status() == 200 and vic.cancel(id).status() == 200
+
+    move_clock(day * -365)
+    kill()
+    start([])
+    expect today() == "{march(1)}"
+    expect vic.book("A1", 1, 2).status() == 201
+    stay = vic.client.get("/stays/{id}")
+    expect stay.text_at("status") == "canceled" and stay.text_at("canceled_on") == "{march(366)}"
+    expect chart("A1") == "X" + "o".repeat(398)
+  })
+}
+
+test "a time zone that's a day ahead can be put right after a stay is changed on its first day"
+    with scenarios {
+  with_server(() => {
+    move_clock(5h)
+    _ = holder_of("A1").release("A1", 1, 5)
+    vic = register("vic", "visitor")
+    id = vic.book("A1", 2, 4).text_at("id")
+    expect vic.book("A1", 1, 2).status() == 201
+    expect set_time_zone("Pacific/Kiritimati").text_at("today") == "{march(2)}"
+    expect vic.correct(id, "Tern").status() == 200 and vic.cancel(id).status() == 200
+
+    expect set_time_zone("UTC").text_at("today") == "{march(1)}"
+    expect refusal(set_depth("A1", "1")) == "409 would_not_fit"
+  })
+}
+
+test "correcting or canceling a stay makes the date final once its first night has passed"
+    with scenarios {
+  change = each("outgrow", "resend", "cancel")
+  with_server(() => {
+    move_clock(5h)
+    _ = five_berths([("B", 1, 9), ("D", 1, 9)])
+    vic = register("vic", "visitor")
+    id = vic.book_legs([("B", 1, 2), ("D", 2, 4)]).text_at("id")
+    later = vic.book("B", 6, 8).text_at("id")
+    _ = set_time_zone("Pacific/Kiritimati")
+    reply = match change {
+      "outgrow" => vic.correct(id, "Tern", Hull { length: "13" })
+      "resend" => vic.correct(id, "Tern")
+      else => vic.cancel(id)
+    }
+
+    expect reply.status() == 200
+    expect set_time_zone("UTC").text_at("today") == "{march(2)}"
+
+    // It stays final when a stay that hasn't begun is changed.
+    expect vic.correct(later, "Petrel").status() == 200
+    expect vic.cancel(later).text_at("canceled_on") == "{march(2)}" and today() == "{march(2)}"
   })
 }
 
