@@ -307,6 +307,12 @@ fn Stay.require_changeable(self, today: Day) {
   if @departure() <= today { fail error.conflict("That stay is over.", code: "stay_over") }
 }
 
+// The date is now final if the stay's first night has passed. If not, it's as open as it was.
+spec fn closes_only_if_begun(before: State, after: State, stay: Stay, now: Moment) -> Bool {
+  today = before.today(now)
+  after.closed_before == if stay.arrival() < today { today } else { before.closed_before }
+}
+
 // Replaces the stay's boat. The new one needn't fit a berth that the stay has left for good, which
 // may have been made smaller since.
 pub fn State.correct_boat(edit self, tx: Tx, id: Str, boat: Boat) -> Stay {
@@ -321,6 +327,8 @@ pub fn State.correct_boat(edit self, tx: Tx, id: Str, boat: Boat) -> Stay {
       and result == Stay { ..was, boat }
       and @stays.row(id) == some(result)
   }
+
+  claim if succeeds { closes_only_if_begun(old self, self, result, tx.now) }
 
   // Nobody loses a night or is moved, and every other stay keeps its boat.
   claim every key: (BerthName, Day) { @nights.row(key) == (old self).nights.row(key) }
@@ -377,6 +385,8 @@ pub fn State.cancel(edit self, tx: Tx, id: Str) -> Stay {
   claim if succeeds {
     @stays.row(id) == some(result) and result.cancellation is not none
   }
+
+  claim if succeeds { closes_only_if_begun(old self, self, result, tx.now) }
 
   writer = writer_for(tx)
   var stay = @stay(writer, id)  // Those who may see a stay are those who may cancel it.

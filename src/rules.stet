@@ -43,6 +43,13 @@ pub State is saved_state.Stored {
     )
     proved require kept_closing
 
+    kept_open = tx.keeps_rule(
+      "changing a stay that hasn't begun doesn't close the past",
+      closed_before == before.closed_before
+        or stays.all_old_rows(before.stays, stay => stay.arrival() < today),
+    )
+    proved require kept_open
+
     kept_past = tx.keeps_rule(
       "a night that's past never changes",
       nights.all_changes(before.nights, ((_, day), _, _) => today <= day),

@@ -76,6 +76,10 @@ fn Model.berths_to_come(self, stay: ModelStay) -> List<Which> {
   stay.nights.keys().filter(night => night >= @today()).filter_map(night => stay.nights.get(night))
 }
 
+fn Model.has_a_past_night(self, stay: ModelStay) -> Bool {
+  stay.nights.keys().any(night => night < @today())
+}
+
 fn Model.can_book(self, berth: Which, dates: Dates, is_deep: Bool) -> Bool {
   (@berths[berth].is_deep or not is_deep)
     and dates
@@ -204,7 +208,7 @@ fn Model.play(edit self, action: Action, holders: [User], visitor: User) {
       } else {
         expect reply.status() == 200
         @stays[at].is_deep = is_deep
-        @final_day = @today()
+        if @has_a_past_night(@stays[at]) { @final_day = @today() }
       }
     }
     :cancel(choice) => if not @stays.is_empty() {
@@ -212,7 +216,7 @@ fn Model.play(edit self, action: Action, holders: [User], visitor: User) {
       status = visitor.cancel(@stays[at].id).status()
       expect status == if @berths_to_come(@stays[at]).is_empty() { 409 } else { 200 }
       if status == 200 {
-        @final_day = today
+        if @has_a_past_night(@stays[at]) { @final_day = today }
         @stays[at].is_canceled = true
       }
 
