@@ -1,14 +1,5 @@
 # Notes
 
-## Open questions for the owner
-- **Should a correction be refused if the new boat doesn't fit?** The ticket lists no such refusal,
-  but rules 1 and 10 need one, and rule 13 forbids moving or canceling the stay. So it gets 409
-  `does_not_fit`, even from the harbormaster. A skipper whose real boat is too large still has to
-  cancel and book again.
-- **Should the new boat also have to fit the berths that the stay has left?** For now it needn't, as
-  with remeasuring: rules 1 and 10 go by the nights from tonight on. So a past leg or movement can
-  show a boat that's too large for its berth.
-
 ## Rules that must always hold
 1. My boat is only confirmed in a berth that it fits, in length, beam and draft.
 2. Nobody is booked into my berth on a night that I haven't released.
@@ -19,8 +10,9 @@
 5. Only I manage my berth's nights, and only the harbormaster changes its measurements.
 6. No other visitor, and no holder, sees my stays.
 7. A release, a booking or a correction that I was told succeeded is still there after a restart.
-8. A night that was past when a berth was remeasured or handed over, or a stay was canceled or
-   its boat corrected, never comes back, whatever happens to the time zone or the clock.
+8. A night that was past when a berth was remeasured or handed over, or a stay whose first
+   night had passed was canceled or its boat corrected, never comes back, whatever happens to the
+   time zone or the clock.
 9. I can take back any night of my berth that's still to come and isn't booked, even in the middle
    of a stay that has other nights there.
 10. A confirmed stay gives my boat exactly one berth, which it fits, on each of its nights. I never
@@ -30,6 +22,10 @@
 12. Only the harbormaster sees the day's movements.
 13. Correcting my boat never costs me a night, or moves me to another berth.
 14. Only I or the harbormaster can change the boat on my stay.
+15. My confirmed boat fits its berth on every night to come, whatever happens to the time zone or
+    the clock.
+16. Canceling or correcting a stay whose first night hasn't passed never keeps a wrong date from
+    being put right.
 
 ## Other rules
 - Only the harbormaster registers people, so a stranger can't book. The harbormaster can issue a
@@ -49,10 +45,14 @@
 - A berth is tied only by the nights that a boat has in it, from tonight on. Until the harbormaster
   cancels that stay, the berth can't be handed over, or remeasured so that the boat wouldn't fit.
 - A stay's boat can be corrected until the day before its departure, unless it's canceled or cut
-  short. The new boat has to fit each berth in which the stay has a night from tonight on.
+  short. The new boat has to fit each berth in which the stay has a night from tonight on, even if
+  the harbormaster sends it. It needn't fit a berth that the stay has left, so a past leg or
+  movement can show a boat that's too large for its berth.
 - A correction's refusals come in this order: 400, 404, `already_canceled`, `stay_over`,
   `does_not_fit`.
-- Every correction that succeeds makes that day's date final, even one that sends the same boat.
+- Once a stay's first night has passed, every correction that succeeds makes that day's date final,
+  even one that sends the same boat.
+- `canceled_on` is the marina's date at the time, even if that date was wrong and is put right.
 - No record is kept of a stay's earlier boats, or of who corrected it.
 - Movements go by stays, so a boat with two stays in a row is listed as leaving and as arriving.
 - There's no limit on the nights or the berths that one visitor holds at once.

@@ -14,10 +14,11 @@ server listens on `HOST` and `PORT` (127.0.0.1 and 8080), and keeps its data in 
 (data/).
 
 **Keep the machine's clock right, and check `GET /marina` before you open the desk.** If the clock
-is a year ahead, one remeasuring, one handover or any visitor's cancellation or correction of a boat
-makes that date final. Nobody can then book, cancel or take back a night of the coming year, even
-once the clock is right. That year's stays look as if they're over, so their berths can be made too
-small or handed over. The only way back is to restore a backup, which loses what was saved since.
+is a year ahead, one remeasuring or one handover makes that date final. So does canceling or
+correcting a stay that seems to be under way. Nobody can then book, cancel or take back a night of
+the coming year, even once the clock is right. That year's stays look as if they're over, so their
+berths can be made too small or handed over. The only way back is to restore a backup, which loses
+what was saved since.
 
 Take a backup before you first run this release on older data. Each saved stay becomes a stay of one
 leg, and a release from before legs won't open the data after that.
@@ -52,9 +53,10 @@ If no one berth is free for a whole stay, `/plan` takes the same query as `/vaca
   its last date. So one boat may arrive on the day that another leaves. Nights can be released
   and booked from tonight to three years (1,096 nights) ahead, by the date in the marina's time
   zone. That's UTC until the harbormaster sets it.
-- **The past.** Remeasuring a berth, handing it over, canceling a stay or correcting its boat makes
-  that day's date final. If a new time zone or the machine's clock then gives an earlier one, the
-  marina keeps its date until the clocks catch up.
+- **The past.** Remeasuring a berth or handing it over makes that day's date final. So does
+  canceling a stay or correcting its boat, but only if its first night has passed. If a new time
+  zone or the machine's clock then gives an earlier date, the marina keeps its own until the clocks
+  catch up.
 - **Fit.** A berth must be 0.50 m longer than the boat, 0.40 m wider than its beam, and 0.30 m
   deeper than its draft at the lowest tide. Measurements are in meters, with up to two decimals.
 - **Ranking.** The shortest suitable berth comes first, then the narrowest, then the shallowest,
@@ -138,8 +140,9 @@ moves (src/rules.stet):
   The stay then keeps its visitor, its legs, its status and its nights.
 - Only the holder takes nights back, unless the berth changes hands. Only the harbormaster changes
   berths, people or the time zone.
-- No change touches a night that's past. Once an existing berth or stay has been changed, the date
-  never goes back before that day.
+- No change touches a night that's past. Once an existing berth has been changed, or a stay whose
+  first night has passed, the date never goes back before that day. Changing any other stay makes no
+  date final.
 
 These are **proved** of the functions that the routes call:
 - A search finds exactly the berths that a visitor's booking would be accepted in at that moment,
@@ -153,6 +156,8 @@ These are **proved** of the functions that the routes call:
   only refused for the reasons on this page: it's the wrong person, berth or stay, or the dates, the
   fit or the nights rule it out.
 - A correction saves the boat that it's given, and changes no other stay and no night.
+- A cancellation or a correction makes the date final exactly when the stay's first night has
+  passed, even if the boat is the same.
 - Nobody but the harbormaster can look up or list another person's stays or berths, or ask for the
   nights of another person's berth. Two parts of this are only tested: that a berth's list of nights
   has no other berth's in it, and that only the harbormaster sees the movements.
@@ -184,7 +189,7 @@ These are **only tested**:
 - Which plan wins among those with the fewest legs, and which legs get `bad_legs`.
 - Which refusal a correction gets, and that a corrected stay keeps its place in the lists and
   doesn't count again toward the limit.
-- That saving the same boat or the same measurements again also makes the date final.
+- That saving the same measurements again also makes the date final.
 - That a day's movements leave none out, and that stays from before legs are read correctly.
 - That plans, the lists of stays and of nights, and the replies as they're sent, don't give away
   another visitor's boat, who they are, where their stay begins or ends, or a stay that they

@@ -20,6 +20,13 @@ fn State.close_past(edit self, now: Moment) -> Day {
   @closed_before
 }
 
+// Returns today, for a change to this stay. A stay has begun once its first night has passed. Until
+// then a change covers all of its nights, and so holds good on any earlier date.
+fn State.close_past_if_begun(edit self, stay: Stay, now: Moment) -> Day {
+  today = @today(now)
+  if stay.arrival() < today { @close_past(now) } else { today }
+}
+
 // ## People
 
 // Returns the new person's id.
@@ -337,7 +344,7 @@ pub fn State.correct_boat(edit self, tx: Tx, id: Str, boat: Boat) -> Stay {
   }
 
   var stay = @stay(writer_for(tx), id)  // Those who may see a stay are those who may correct it.
-  today = @close_past(tx.now)
+  today = @close_past_if_begun(stay, tx.now)
   stay.require_changeable(today)
   if @first_misfit_leg(boat.size, stay.legs, today) is some(at) {
     leg = stay.legs[at]
@@ -390,7 +397,7 @@ pub fn State.cancel(edit self, tx: Tx, id: Str) -> Stay {
 
   writer = writer_for(tx)
   var stay = @stay(writer, id)  // Those who may see a stay are those who may cancel it.
-  today = @close_past(tx.now)
+  today = @close_past_if_begun(stay, tx.now)
   stay.require_changeable(today)
 
   by: Role = if writer.has_role(:harbormaster) { :harbormaster } else { :visitor }

@@ -36,10 +36,10 @@ pub State is saved_state.Stored {
     proved require kept_closed
 
     kept_closing = tx.keeps_rule(
-      "changing a berth or a stay closes the past",
+      "changing a berth, or a stay that has begun, closes the past",
       closed_before == today
         or (berths.all_old_rows(before.berths, _ => false)
-          and stays.all_old_rows(before.stays, _ => false)),
+          and stays.all_old_rows(before.stays, stay => today <= stay.arrival())),
     )
     proved require kept_closing
 

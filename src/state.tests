@@ -69,8 +69,10 @@ test "the past is closed by a change that relies on it, and stays as it was" {
   expect broken_rule("boss", :harbormaster, state => { state.closed_before = -1 }) == reopened
   expect broken_rule("boss", :harbormaster, state => { state.closed_before = 1 }) == reopened
 
-  left_open = "changing a berth or a stay closes the past"
-  expect broken_rule("vic", :visitor, state => cancel_vics(edit state, 1), today: 1) == left_open
+  left_open = "changing a berth, or a stay that has begun, closes the past"
+  expect broken_rule("vic", :visitor, state => cancel_vics(edit state, 2), today: 2) == left_open
+  expect broken_rule("vic", :visitor, state => set_draft(edit state, "vics", 1), today: 2)
+    == left_open
   expect broken_rule(
     "boss",
     :harbormaster,
@@ -84,6 +86,13 @@ test "the past is closed by a change that relies on it, and stays as it was" {
 
   expect broken_rule("hal", :holder, state => state.nights.remove(("A1", 0)), today: 1)
     == "a night that's past never changes"
+}
+
+test "the past is left open by a change to a stay that hasn't begun" {
+  expect broken_rule("vic", :visitor, state => cancel_vics(edit state, 1), today: 1) == ""
+  expect broken_rule("vic", :visitor, state => set_draft(edit state, "vics", 1), today: 1) == ""
+  expect broken_rule("vic", :visitor, state => set_draft(edit state, "vics", 1, today: 1), today: 1)
+    == "changing a stay that hasn't begun doesn't close the past"
 }
 
 test "only a holder releases nights or takes them back" {

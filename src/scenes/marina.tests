@@ -148,7 +148,7 @@ test "a clock that's a year ahead can be put right after a far-off stay is corre
     expect vic.book("A1", 1, 2).status() == 201
     stay = vic.client.get("/stays/{id}")
     expect stay.text_at("status") == "canceled" and stay.text_at("canceled_on") == "{march(366)}"
-    expect chart("A1") == "X" + "o".repeat(398)
+    expect vic.book("A1", 387, 390).status() == 201
   })
 }
 
