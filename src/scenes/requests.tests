@@ -1,6 +1,9 @@
 // What a request gets if it has something that its route doesn't take.
-import server/scenarios { anonymous }
-import ./helpers { chart, column, harbormaster, holder_of, march, register, with_server }
+import server/scenarios { anonymous, served_routes, stored_rows }
+import ./helpers {
+  booking_json, legs_booking_json, refusal, chart, column, harbormaster, holder_of, march, register,
+  with_server,
+}
 
 const leave_early = `{"from": "2027-03-11"}`
 
@@ -64,5 +67,71 @@ test "an empty cursor is the first page, and the health check takes any query" w
     }
 
     expect anonymous().get("/healthz?x=1").status() == 200
+  })
+}
+
+// Calls `check` with the method and a path of each route but the health check, including any that's
+// added later, and expects nothing to be saved. Each path is tried with real rows and missing ones.
+fn for_every_route(check: fn(Str, Str)) {
+  with_server(() => {
+    _ = holder_of("A1").release("A1", 1, 5)
+    vic = register("vic", "visitor")
+    stay = vic.book("A1", 2, 4).text_at("id")
+    (routes, rows) = (served_routes().filter(route => route.1 != "/healthz"), stored_rows())
+    expect not routes.is_empty()
+    for (method, pattern) in routes {
+      id = if pattern.starts_with("/people") { copy vic.id } else { copy stay }
+      check(method, pattern.replace(":name", "A1").replace(":id", id))
+      check(method, pattern.replace(":name", "Z9").replace(":id", "missing"))
+    }
+
+    expect stored_rows() == rows
+  })
+}
+
+test "every route names an unknown field in a query or a body, once the caller has signed in"
+    with scenarios {
+  (query, body) = each(("?colour=red", ""), ("?colour", ""), ("", `{"colour":"red"}`))
+  for_every_route((method, path) => {
+    reply = harbormaster().call(method, path + query, body)
+    expect refusal(reply) == "400 unknown_name" and reply.text_at("field") == "colour"
+    expect anonymous().call(method, path + query, body).status() == 401
+  })
+}
+
+// A route either doesn't take the field, or reads it and finds it empty. None may pass over it.
+test "every route names an empty query field, even one that another route takes" with scenarios {
+  field =
+    each("arrival", "beam_m", "berth", "date", "departure", "draft_m", "from", "length_m", "limit")
+  search = ["arrival={march(1)}", "departure={march(2)}", "length_m=9", "beam_m=3", "draft_m=1"]
+  rest = search.filter(pair => not pair.starts_with(field)).join("&")
+  for_every_route((method, path) => {
+    is_search = path == "/vacancies" or path == "/plan"
+    query = if is_search { "{rest}&{field}=" } else { "{field}=" }
+    reply = harbormaster().call(method, "{path}?{query}", "")
+    expect reply.status() == 400 and reply.text_at("field") == field
+  })
+}
+
+test "an unknown field inside a booking is refused too" with scenarios {
+  with_server(() => {
+    _ = holder_of("A1").release("A1", 1, 3)
+    vic = register("vic", "visitor")
+    in_boat = booking_json("A1", 1, 3).replace(`"name"`, `"crew":2,"name"`)
+    in_leg = legs_booking_json([("A1", 1, 3)]).replace(`"berth"`, `"crew":2,"berth"`)
+    for body in [in_boat, in_leg] {
+      expect refusal(vic.client.post("/stays", body)) == "400 unknown_name"
+    }
+
+    expect chart("A1") == "oo"
+  })
+}
+
+test "a route that's only for the harbormaster refuses others first, whatever they send"
+    with scenarios {
+  with_server(() => {
+    vic = register("vic", "visitor")
+    expect vic.client.get("/movements?day=2027-03-02").status() == 403
+    expect vic.client.post("/people/{vic.id}/token", leave_early).status() == 403
   })
 }
