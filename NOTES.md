@@ -26,6 +26,7 @@
     the clock.
 16. Canceling or correcting a stay whose first night hasn't passed never keeps a wrong date from
     being put right.
+17. If I send a field that the desk doesn't understand, I'm told so, and nothing changes.
 
 ## Other rules
 - Only the harbormaster registers people, so a stranger can't book. The harbormaster can issue a
@@ -42,6 +43,8 @@
   change its dates or its berths, cancel and book again, or book the nights next to it.
 - A body that can't be read, such as one with a bad date or berth name in any leg, gets 400 before
   any leg is judged. A leg that doesn't end after it begins gets `no_nights` in its turn.
+- A field that a route doesn't take gets its 400 after 401, and after the 403 of a route that's only
+  for the harbormaster. It comes before `wrong_role`, and before anything is looked up.
 - A berth is tied only by the nights that a boat has in it, from tonight on. Until the harbormaster
   cancels that stay, the berth can't be handed over, or remeasured so that the boat wouldn't fit.
 - A stay's boat can be corrected until the day before its departure, unless it's canceled or cut

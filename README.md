@@ -111,6 +111,11 @@ Send `Authorization: Bearer TOKEN`, and JSON bodies.
 | `GET /movements` | Harbormaster | The movements of today or `?date=`, latest booking first, each with `stay`, `boat`, `from`, `to` |
 | `GET /healthz` | Anyone | Whether the server is ready |
 
+A field that a route doesn't take, in its query or its body, gets 400 `unknown_name`, and `field`
+names it. A route that takes no body, such as a cancellation or any GET, accepts only none, an empty
+one or `{}`. An empty query field gets 400 too, except `cursor`, where it means the first page.
+`/healthz` ignores whatever it's sent.
+
 A list is `{"items": […], "next": …}`. Pass `next` as `?cursor=` for the following page, and set
 its size with `?limit=` (100, at most 500). Vacancies come in one page. A cursor that isn't the
 list's own gets its first page.

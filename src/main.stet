@@ -16,6 +16,7 @@ import ./berths
 import ./marina
 import ./nights
 import ./people
+import ./requests
 import ./state { database, Role }
 import ./stays
 import ./vacancies
@@ -61,7 +62,7 @@ fn main() {
   port = settings.port("PORT") else 8080
   harbormaster_token = read_harbormaster_token()
   http_config = http.Config {
-    max_body: 65_536,
+    max_body: requests.max_body,
     staff_role: Role.harbormaster.rank,
     logged_params: ["id", "name"],
   }
@@ -78,6 +79,7 @@ fn main() {
         http.coded_errors,
         add_routes,
         store: database.upkeep(),
+        order: requests.KnownFieldsOnly {},
       )
     })
   }

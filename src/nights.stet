@@ -34,8 +34,9 @@ fn take_back(caller: SignedIn<Text>, request: Request, name: BerthName, dates: D
 
 data NightView is Json { date: time.Date, status: NightStatus }
 
-// The list starts from today unless `from` is given.
-data Since is http.Query { from: time.Date? }
+// The list starts from today unless `from` is given. An empty one is refused.
+data Since { from: time.Date? }
+Since is http.Query { null_is_none = false }
 
 fn list(
   caller: SignedIn<Text>,

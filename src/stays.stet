@@ -150,8 +150,9 @@ fn cancel(caller: SignedIn<Text>, request: Request, id: Str) -> Response {
 data MovementView { stay: Text, boat: BoatJson, from: BerthName?, to: BerthName? }
 MovementView is Json { writes_null = true }
 
-// The list is for today unless `date` is given.
-data OnDate is http.Query { date: time.Date? }
+// The list is for today unless `date` is given. An empty one is refused.
+data OnDate { date: time.Date? }
+OnDate is http.Query { null_is_none = false }
 
 fn movements(
   staff: Staff<Text>,

@@ -135,3 +135,14 @@ test "a route that's only for the harbormaster refuses others first, whatever th
     expect vic.client.post("/people/{vic.id}/token", leave_early).status() == 403
   })
 }
+
+test "every list takes a cursor and a limit, by GET or HEAD" with scenarios {
+  with_server(() => {
+    _ = holder_of("A1")
+    for list in ["/people", "/berths", "/berths/A1/nights", "/stays", "/movements"] {
+      for method in ["GET", "HEAD"] {
+        expect harbormaster().call(method, "{list}?cursor=&limit=1", "").status() == 200
+      }
+    }
+  })
+}
