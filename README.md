@@ -48,6 +48,13 @@ The holder can't come home on the 5th (409 `would_evict`), but can on the 6th:
 If no one berth is free for a whole stay, `/plan` takes the same query as `/vacancies`, and gives
 `legs` that can be sent to `/stays` with the `boat`.
 
+## Keeping the data
+**Watch `GET /healthz`.** Once a write has got 503 because the data can't be saved, it gives 503
+within a second, until saving works again or the desk is restarted. The desk keeps trying by itself,
+so it needs no further write to recover. The check can't tell that the data folder has gone until a
+write fails. If the disk is full, writes get 507 and the check still passes, so watch the free space
+too.
+
 ## How the desk works
 - **Nights.** A night goes by the date on which it begins, and a period doesn't include the night of
   its last date. So one boat may arrive on the day that another leaves. Nights can be released
@@ -109,7 +116,7 @@ Send `Authorization: Bearer TOKEN`, and JSON bodies.
 | `PUT /stays/:id/boat` | Its visitor, harbormaster | The whole boat: `name`, `length_m`, `beam_m`, `draft_m`. The reply is the stay as it now is |
 | `POST /stays/:id/cancel` | Its visitor, harbormaster | The stay as it now is |
 | `GET /movements` | Harbormaster | The movements of today or `?date=`, latest booking first, each with `stay`, `boat`, `from`, `to` |
-| `GET /healthz` | Anyone | Whether the server is ready |
+| `GET /healthz` | Anyone | 200 if the server is ready, and 503 if it isn't or its data can't be saved |
 
 A field that a route doesn't take, in its query or its body, gets 400 `unknown_name`, and `field`
 names it. A route that takes no body, such as a cancellation or any GET, accepts only none, an empty

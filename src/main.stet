@@ -13,6 +13,7 @@ import server/config
 import server/http
 import server/saved_state
 import ./berths
+import ./health
 import ./marina
 import ./nights
 import ./people
@@ -28,7 +29,7 @@ fn add_routes(edit router: http.Router<Text>) {
   nights.add_routes(edit router)
   vacancies.add_routes(edit router)
   stays.add_routes(edit router)
-  router.health("/healthz", () => true)
+  health.add_routes(edit router)
 }
 
 // The harbormaster's token is a setting. Everyone else's was issued by the harbormaster, and only
@@ -69,14 +70,14 @@ fn main() {
 
   // Check the settings first, since opening the data may upgrade it, and that can't be undone.
   http_config.validate(host)
-  with saved_state.Store = database.open() {
+  with saved_state.Store = database.open(), health.Saving = health.SavingStatus() {
     cores.each(config.core_count(port), _ => {
       http.serve(
         host,
         port,
         http_config,
         request => sign_in(harbormaster_token, request),
-        http.coded_errors,
+        health.note_and_reply,
         add_routes,
         store: database.upkeep(),
         order: requests.KnownFieldsOnly {},
