@@ -1,6 +1,7 @@
 import server/scenarios
 import ./helpers {
-  column, harbormaster, holder_of, Hull, refusal, register, sized_berth_json, with_server,
+  column, five_berths, plan_json, harbormaster, holder_of, Hull, refusal, register,
+  sized_berth_json, with_server,
 }
 
 test "a berth is offered only if every night is released" with scenarios {
@@ -29,6 +30,20 @@ test "a boat needs its clearance in each dimension, to the centimeter" with scen
     ] {
       expect column(vic.search(3, 6, hull), "berth") == []
     }
+  })
+}
+
+test "a search or a plan takes a measurement with zeros after its centimeters" with scenarios {
+  with_server(() => {
+    _ = five_berths([("B", 3, 6), ("D", 3, 6)])
+    vic = register("vic", "visitor")
+    padded = Hull { length: "11.500", beam: "3.6000", draft: "2.200" }
+    expect column(vic.search(3, 6, padded), "berth") == ["B", "D"]
+    expect vic.plan(3, 6, padded).body == plan_json([("B", 3, 6)])
+    expect column(vic.search(3, 6, Hull { ..padded, length: "11.510" }), "berth") == ["D"]
+
+    too_fine = Hull { ..padded, length: "11.505" }
+    expect vic.search(3, 6, too_fine).status() == 400 and vic.plan(3, 6, too_fine).status() == 400
   })
 }
 
