@@ -47,6 +47,41 @@ test "a search or a plan takes a measurement with zeros after its centimeters" w
   })
 }
 
+// The drawn measurements are near the limits of what's allowed, or of what fits the usual berth.
+type NearLimit = Int where 0 <= it <= 4
+type Centimeters = Int where -2 <= it <= 2
+type Zeros = Int where 0 <= it <= 30
+
+test "a search, a plan and a booking agree on any measurement, however it's written" (
+  near: NearLimit,
+  offset: Centimeters,
+  zeros: Zeros,
+  has_fraction: Bool,
+) with scenarios {
+  cm = ([0, 220, 360, 1150, 100_000][near] + offset).abs()
+  tail = "0".repeat(zeros) + if has_fraction { "1" } else { "" }
+  with_server(() => {
+    _ = holder_of("A1").release("A1", 3, 6)
+    vic = register("vic", "visitor")
+    for written in ["{cm / 100}.{(cm % 100).zero_pad(2)}{tail}", "{cm}.0{tail}e-2"] {
+      for hull in [Hull { length: written }, Hull { beam: written }, Hull { draft: written }] {
+        (found, planned) = (vic.search(3, 6, hull), vic.plan(3, 6, hull))
+        booked = vic.book("A1", 3, 6, hull)
+        if has_fraction or not (1 <= cm <= 100_000) {
+          expect [found.status(), planned.status(), booked.status()] == [400, 400, 400]
+          expect "boat.{found.text_at("field")}" == booked.text_at("field")
+        } else if booked.status() == 201 {
+          expect found.int_at("items.size") == 1 and planned.int_at("legs.size") == 1
+          expect vic.cancel(booked.text_at("id")).status() == 200
+        } else {
+          expect refusal(booked) == "409 does_not_fit"
+          expect found.int_at("items.size") == 0 and planned.int_at("legs.size") == 0
+        }
+      }
+    }
+  })
+}
+
 test "the shortest berth comes first, then the narrowest, the shallowest and the first by name"
     with scenarios {
   with_server(() => {
