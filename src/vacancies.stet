@@ -4,7 +4,7 @@ import time
 import server/http { Request, SignedIn }
 import server/verbs { Verbs }
 import ./calendar { date_of, Period }
-import ./fit { BoatSize, Meters }
+import ./fit { BoatSize, Length, Meters }
 import ./state { database, viewer_for }
 import ./stays { leg_json, LegJson }
 
@@ -13,16 +13,28 @@ pub fn add_routes(edit router: http.Router<Text>) {
   router.read("GET /plan", plan)
 }
 
+// A query would refuse a plain Length of 11.500 for having three decimals. This goes by the value,
+// as a body does.
+data QueryLength { meters: Length }
+
+QueryLength is Shown, FromText {
+  misfit = "must be a number with no fraction of a centimeter"
+  fn text(self) -> Text { @meters.text() }
+  fn read(text: Str) -> QueryLength? { QueryLength { meters: try Length.read(text) } }
+}
+
+type QueryMeters = QueryLength where 0.01 <= it.meters <= 1000, "must be 0.01 to 1000"
+
 data Search is http.Query {
   arrival: time.Date,
   departure: time.Date,
-  length_m: Meters,
-  beam_m: Meters,
-  draft_m: Meters,
+  length_m: QueryMeters,
+  beam_m: QueryMeters,
+  draft_m: QueryMeters,
 }
 
 fn Search.boat(self) -> BoatSize {
-  BoatSize { length: @length_m, beam: @beam_m, draft: @draft_m }
+  BoatSize { length: @length_m.meters, beam: @beam_m.meters, draft: @draft_m.meters }
 }
 
 // This doesn't say whose berth it is, since that would tell a stranger who is away from home.
