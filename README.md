@@ -7,7 +7,7 @@ skippers book a berth that fits their boat, or several to move between.
 
     stet build
     export HARBORMASTER_TOKEN=$(od -An -N24 -tx1 /dev/urandom | tr -dc 0-9a-f)
-    tmp/main &
+    tmp/main & desk=$!
 
 `HARBORMASTER_TOKEN` is what the harbormaster signs in with, and needs at least 16 characters. The
 server listens on `HOST` and `PORT` (127.0.0.1 and 8080), and keeps its data in the folder `DATA`
@@ -52,8 +52,34 @@ If no one berth is free for a whole stay, `/plan` takes the same query as `/vaca
 **Watch `GET /healthz`.** Once a write has got 503 because the data can't be saved, it gives 503
 within a second, until saving works again or the desk is restarted. The desk keeps trying by itself,
 so it needs no further write to recover. The check can't tell that the data folder has gone until a
-write fails. If the disk is full, writes get 507 and the check still passes, so watch the free space
-too.
+write fails. It still passes if the disk is full or hangs, so also watch for writes that get 507 or
+504.
+
+**After the first run, always start the desk with `DATA_THERE=1`.** It then refuses to start if its
+data folder is missing or empty. Without that, it opens an empty marina, and only warns in its log.
+
+To take a backup, stop the desk, copy its whole data folder, and start it again. Run these in the
+shell that started it, and then keep a copy of backup.tar.gz on another machine:
+
+    kill "$desk"; wait "$desk"
+    (umask 077; tar -czf backup.new -C "${DATA:-data}" . && sync && mv backup.new backup.tar.gz)
+    DATA_THERE=1 tmp/main & desk=$!
+
+To restore it, which sets aside any data folder that's there:
+
+    kill "$desk"; wait "$desk"
+    folder=${DATA:-data}
+    gzip -t backup.tar.gz &&
+      { [ ! -e "$folder" ] || mv "$folder" "${folder%/}.old-$(date +%s)"; } &&
+      mkdir -m 700 "$folder" && tar -xzf backup.tar.gz -C "$folder" && sync
+    DATA_THERE=1 tmp/main & desk=$!
+
+That loses whatever was saved after the backup, so a token that was withdrawn or replaced since then
+works again.
+
+**A copy that's cut short can open with stays missing,** and the desk won't say so. That can happen
+to data from a desk that was killed or still running, so only back up after a clean stop. Check
+`GET /stays` after a restore.
 
 ## How the desk works
 - **Nights.** A night goes by the date on which it begins, and a period doesn't include the night of
@@ -206,10 +232,14 @@ These are **only tested**:
 - That plans, the lists of stays and of nights, and the replies as they're sent, don't give away
   another visitor's boat, who they are, where their stay begins or ends, or a stay that they
   canceled.
+- That every route refuses a field that it doesn't take, and that a search reads a measurement as a
+  booking does.
+- What `/healthz` says.
 - Sign-in, who may see the list of people, and turning dates and time zones into nights.
 - That requests which arrive together take effect one at a time, and that what was acknowledged
   survives a crash, a power loss or a full disk.
 
 The tests run the whole server in a simulation, and compare it with a plain model. Plans are also
 compared with the best of every possible way. One test runs the built program with 1,000 berths that
-are each released for three years, and has it plan those years in under two seconds.
+are each released for three years, and has it plan those years in under two seconds. Another moves
+and removes its data folder, and runs this page's commands for a backup and a restore.
