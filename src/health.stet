@@ -14,16 +14,15 @@ const time_between_trials = 400ms
 
 const write_failed = tasks.Notify.new()
 
-pub type SavingStatus { is_working: Bool = true, is_in_doubt: Bool = false }
-
-pub fn SavingStatus.new() -> SavingStatus { SavingStatus {} }
+// `is_in_doubt` is true if a write has got 503 since the last trial began.
+pub data SavingStatus { is_working: Bool = true, is_in_doubt: Bool = false }
 
 pub locked port Saving = SavingStatus { works, doubt, start_trial, end_trial }
 
 pub fn SavingStatus.works(self) -> Bool { @is_working }
 
 // A write that may have been saved got as far as the disk, so that isn't left to a trial, which a
-// disk that hangs would never finish.
+// failing disk may take long to finish.
 pub fn SavingStatus.doubt(edit self, may_be_saved: Bool) {
   if may_be_saved { @is_working = false }
   @is_in_doubt = true
