@@ -1,5 +1,9 @@
 # Notes
 
+## Open questions for the owner
+- **Should `/healthz` also fail when the disk is full or hangs?** Writes then get 507 or 504. It's
+  only asked to fail after a 503, so for now it passes, and README.md says to watch for those too.
+
 ## Rules that must always hold
 1. My boat is only confirmed in a berth that it fits, in length, beam and draft.
 2. Nobody is booked into my berth on a night that I haven't released.

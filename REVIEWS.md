@@ -1,4 +1,6 @@
 # Reviews
+The owner has since decided each question in the two reviews of 2027-01-06. README.md and NOTES.md
+say what holds now.
 
 ## 2027-01-06, after boat corrections (21b8143)
 **No bug found.**
