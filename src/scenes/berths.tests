@@ -1,8 +1,8 @@
 import tasks
 import server/scenarios { day, move_clock }
 import ./helpers {
-  berth_json, chart, hand_over, harbormaster, holder_of, refusal, register, set_depth,
-  sized_berth_json, with_server,
+  add_berth, berth_json, BerthSize, chart, hand_over, harbormaster, holder_of, refusal, register,
+  set_depth, with_server,
 }
 
 test "only the harbormaster adds a berth, and only for a holder" with scenarios {
@@ -10,21 +10,20 @@ test "only the harbormaster adds a berth, and only for a holder" with scenarios 
     (hal, vic) = (register("hal", "holder"), register("vic", "visitor"))
     expect hal.client.post("/berths", berth_json("A1", hal)).status() == 403
     expect vic.client.post("/berths", berth_json("A1", hal)).status() == 403
-    expect refusal(harbormaster().post("/berths", berth_json("A1", vic))) == "400 unknown_holder"
+    expect refusal(add_berth("A1", vic)) == "400 unknown_holder"
 
-    added = harbormaster().post("/berths", berth_json("A1", hal))
+    added = add_berth("A1", hal)
     expect added.status() == 201
-    expect added.body == sized_berth_json("A1", hal, "12.00", "4.00", "2.50")
+    expect added.body
+      == berth_json("A1", hal, BerthSize { length: "12.00", width: "4.00", depth: "2.50" })
   })
 }
 
 test "one berth can't be entered twice" with scenarios {
   with_server(() => {
     hal = holder_of("A1")
-    expect refusal(harbormaster().post("/berths", berth_json("A1", hal))) == "409 name_taken"
-    for name in ["a1", "A1 ", ""] {
-      expect harbormaster().post("/berths", berth_json(name, hal)).status() == 400
-    }
+    expect refusal(add_berth("A1", hal)) == "409 name_taken"
+    for name in ["a1", "A1 ", ""] { expect add_berth(name, hal).status() == 400 }
   })
 }
 
@@ -32,8 +31,7 @@ test "a measurement is a whole number of centimeters, and is never rounded" with
   with_server(() => {
     hal = register("hal", "holder")
     for depth in ["0", "-2", "2.499", "1000.01", "1e30", "null"] {
-      expect harbormaster().post("/berths", sized_berth_json("A1", hal, "12", "4", depth)).status()
-        == 400
+      expect add_berth("A1", hal, BerthSize { depth }).status() == 400
     }
   })
 }
@@ -43,8 +41,8 @@ test "a holder sees their own berths, and the harbormaster sees them all" with s
     (hal, _) = (holder_of("A1"), holder_of("A2", "hope"))
     expect hal.client.get("/berths").json_at("items") == "[{hal.client.get("/berths/A1").body}]"
     expect hal.client.get("/berths/A2").status() == 404
-    expect harbormaster().get("/berths").int_at("items.size") == 2
-    expect harbormaster().get("/berths/A2").status() == 200
+    expect harbormaster().client.get("/berths").int_at("items.size") == 2
+    expect harbormaster().client.get("/berths/A2").status() == 200
 
     vic = register("vic", "visitor")
     expect vic.client.get("/berths").int_at("items.size") == 0
@@ -108,7 +106,7 @@ test "when a booking and a smaller measurement come together, exactly one succee
       tasks.all(() => vic.book("A1", 1, 3).status(), () => set_depth("A1", "1").status())
     })
 
-    depth = harbormaster().get("/berths/A1").json_at("depth_m")
+    depth = harbormaster().client.get("/berths/A1").json_at("depth_m")
     expect [(201, 409, "XXo", "2.50"), (409, 200, "ooo", "1.00")].has(
       (booked, measured, chart("A1"), depth)
     )

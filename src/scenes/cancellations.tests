@@ -27,7 +27,7 @@ test "the harbormaster can cancel a stay, but its holder and other visitors can'
     expect hal.cancel(id).status() == 404 and register("val", "visitor").cancel(id).status() == 404
     expect chart("A1") == "oXXoo"
 
-    expect harbormaster().post("/stays/{id}/cancel", "").status() == 200
+    expect harbormaster().cancel(id).status() == 200
     expect vic.client.get("/stays/{id}").text_at("canceled_by") == "harbormaster"
     expect hal.take_back("A1", 1, 6).status() == 204
   })

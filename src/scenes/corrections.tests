@@ -21,7 +21,7 @@ fn open_marina() -> Marina {
   Marina { hal, hope, vic, id: booked.text_at("id"), booked }
 }
 
-fn shown(id: Str) -> Reply { harbormaster().get("/stays/{id}") }
+fn shown(id: Str) -> Reply { harbormaster().client.get("/stays/{id}") }
 
 test "a correction changes only the boat, and survives a restart" {
   with_server(() => {
@@ -46,10 +46,10 @@ test "a stay that the harbormaster corrects keeps its visitor and its place, and
   with_server(() => {
     Marina { vic, id, .. } = open_marina()
     second = vic.book("A", 10, 12)
-    corrected = harbormaster().put("/stays/{id}/boat", boat_json(Hull { draft: "1.75" }, "Tern"))
+    corrected = harbormaster().correct(id, "Tern", Hull { draft: "1.75" })
     expect corrected.status() == 200 and corrected.text_at("visitor") == vic.id
     expect corrected.json_at("boat.draft_m") == "1.75" and second.json_at("boat.draft_m") == "1.80"
-    for reader in [vic.client, harbormaster()] {
+    for reader in [vic.client, harbormaster().client] {
       for query in ["", "?berth=A"] {
         expect reader.get("/stays{query}").json_at("items") == "[{second.body},{corrected.body}]"
       }
@@ -64,7 +64,7 @@ test "a correction during a stay shows in all of its movements, and adds none" {
     corrected = vic.correct(id, "Arctic Tern")
     expect [1, 4, 5, 8].map(movements) == [["null to A"], ["A to B"], [], ["B to null"]]
     for date in [1, 4, 8] {
-      expect column(harbormaster().get("/movements?date={march(date)}"), "boat.name")
+      expect column(harbormaster().client.get("/movements?date={march(date)}"), "boat.name")
         == ["Arctic Tern"]
     }
 
@@ -80,8 +80,7 @@ test "correcting someone else's stay gets 404, as an unknown one does" {
       expect refusal(other.correct(id, "Petrel", petrel)) == "404 not_found"
     }
 
-    expect refusal(harbormaster().put("/stays/unknown/boat", boat_json(petrel, "Petrel")))
-      == "404 not_found"
+    expect refusal(harbormaster().correct("unknown", "Petrel", petrel)) == "404 not_found"
     expect shown(id).body == booked.body
   })
 }
@@ -142,9 +141,8 @@ test "a boat that doesn't fit is refused, even from the harbormaster, and the st
   with_server(() => {
     Marina { vic, id, booked, .. } = open_marina()
     for hull in [Hull { length: "11.51" }, Hull { beam: "3.61" }, Hull { draft: "2.21" }] {
-      for sender in [vic.client, harbormaster()] {
-        expect refusal(sender.put("/stays/{id}/boat", boat_json(hull, "Skua")))
-          == "409 does_not_fit"
+      for sender in [copy vic, harbormaster()] {
+        expect refusal(sender.correct(id, "Skua", hull)) == "409 does_not_fit"
       }
     }
 

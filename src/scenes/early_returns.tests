@@ -1,6 +1,6 @@
 import tasks
 import server/scenarios { day, move_clock }
-import ./helpers { chart, harbormaster, holder_of, refusal, register, User, with_server }
+import ./helpers { chart, harbormaster, holder_of, refusal, register, with_server }
 
 test "a holder takes back empty nights, which can't then be booked" with scenarios {
   with_server(() => {
@@ -55,7 +55,7 @@ test "only its holder takes back a berth's nights, and not those that have passe
     _ = hal.release("A1", 1, 4)
     expect holder_of("A2", "hope").take_back("A1", 1, 4).status() == 404
     expect register("vic", "visitor").take_back("A1", 1, 4).status() == 404
-    expect User { id: "", client: harbormaster() }.take_back("A1", 1, 4).status() == 403
+    expect harbormaster().take_back("A1", 1, 4).status() == 403
     move_clock(day)
     expect refusal(hal.take_back("A1", 1, 4)) == "400 in_the_past"
     expect chart("A1") == "ooo"

@@ -2,7 +2,9 @@
 import server/access_test { Customer }
 import server/request_search
 import server/scenarios
-import ./helpers { berth_json, booking_json, harbormaster, holder_of, Hull, register, with_server }
+import ./helpers {
+  add_berth, booking_json, harbormaster, holder_of, Hull, register, set_time_zone, with_server,
+}
 
 // A holder, and a visitor who stays in their berth. There are no `leavers`, since one would have to
 // be able to use the staff's routes too. people.tests covers a token that's withdrawn.
@@ -17,14 +19,14 @@ fn set_up_customer(name: Str) -> Customer {
   stay = visitor.client.post("/stays", booking_json(berth, 5, 8, boat_name: "{name} boat"))
   _ = visitor.correct(stay.text_at("id"), "{name} boat", Hull { draft: "1.7" })
   next_door = "{name.upper_ascii()}-2"
-  _ = harbormaster().post("/berths", berth_json(next_door, holder))
+  _ = add_berth(next_door, holder)
   _ = holder.release(next_door, 1, 20)
   _ = visitor.book_legs([(berth, 9, 11), (next_door, 11, 12)])
-  _ = harbormaster().put("/marina", `{"time_zone":"Europe/Athens"}`)
+  _ = set_time_zone("Europe/Athens")
 
   Customer {
     people: [holder.client, visitor.client],
-    staff: [harbormaster()],
+    staff: [harbormaster().client],
     staff_only: ["/people/*", "PUT /marina", "POST /berths", "PUT /berths/*", "GET /movements"],
   }
 }

@@ -47,7 +47,7 @@ test "whatever fails, a confirmed stay is kept, and a retry neither doubles it n
     power_loss()
     start([])
     confirmed = retries.filter(retry => retry.status() == 201).map(retry => retry.text_at("id"))
-    expect column(harbormaster().get("/stays"), "id").sorted() == confirmed.sorted()
+    expect column(harbormaster().client.get("/stays"), "id").sorted() == confirmed.sorted()
     expect chart("A1") == if retries[0].status() == 201 { "XXoXX" } else { "oXXXX" }
   })
 }
@@ -81,13 +81,13 @@ test "whatever fails, and whoever else wants a leg's night, a visitor gets every
       tasks.all(
         () => vic.book_legs([("A", 1, 3), ("B", 3, 4)]),
         () => val.book_legs([("B", 1, 2), ("A", 2, 4)]),
-        () => holders[1].take_back("B", 3, 4),
+        () => holders["B"].take_back("B", 3, 4),
       )
     })
 
     power_loss()
     start([])
-    visitors = column(harbormaster().get("/stays"), "visitor")
+    visitors = column(harbormaster().client.get("/stays"), "visitor")
     nights = "{chart("A")} {chart("B")}"
     if visitors == [vic.id] {
       expect nights == "XXo ooX"
@@ -121,11 +121,11 @@ test "whatever fails, a correction keeps its nights, and can't race a remeasurin
     start([])
     stay = vic.client.get("/stays/{id}")
     boat = "{stay.text_at("boat.name")} {stay.json_at("boat.draft_m")}"
-    depth = harbormaster().get("/berths/A1").json_at("depth_m")
+    depth = harbormaster().client.get("/berths/A1").json_at("depth_m")
     expect [("Tern 1.80", "2.50"), ("Skua 2.20", "2.50"), ("Tern 1.80", "2.10")].has((boat, depth))
     if corrected.end is :status(200) { expect boat == "Skua 2.20" }
     if remeasured.end is :status(200) { expect depth == "2.10" }
-    expect column(harbormaster().get("/stays"), "id") == [id] and chart("A1") == "XXo"
+    expect column(harbormaster().client.get("/stays"), "id") == [id] and chart("A1") == "XXo"
   })
 }
 

@@ -1,8 +1,8 @@
 import tasks
 import server/scenarios { anonymous, kill, served_routes, set_disk_fault, start, wait }
 import ./helpers {
-  berth_json, booking_json, hand_over, harbormaster, Hull, set_depth, set_time_zone, column,
-  holder_of, refusal, register, with_server,
+  add_berth, booking_json, column, hand_over, harbormaster, holder_of, Hull, refusal, register,
+  set_depth, set_time_zone, with_server,
 }
 
 // What the health check says a second from now.
@@ -41,9 +41,9 @@ test "whichever write can't be saved, the health check fails until saving works 
       set_disk_fault(:error)
       reply = match pattern {
         "/marina" => set_time_zone("Europe/Athens")
-        "/people" => harbormaster().post("/people", `{"name":"val","role":"visitor"}`)
-        "/people/:id/token" => harbormaster().call(method, "/people/{hope.id}/token", "")
-        "/berths" => harbormaster().post("/berths", berth_json("C1", hal))
+        "/people" => harbormaster().client.post("/people", `{"name":"val","role":"visitor"}`)
+        "/people/:id/token" => harbormaster().client.call(method, "/people/{hope.id}/token", "")
+        "/berths" => add_berth("C1", hal)
         "/berths/:name/measurements" => set_depth("A1", "3")
         "/berths/:name/holder" => hand_over("B1", hal)
         "/berths/:name/release" => hal.release("A1", 9, 10)

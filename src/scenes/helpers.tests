@@ -6,16 +6,14 @@ import /src/main
 
 const harbormaster_token = "the-harbormasters-test-token"
 
-pub fn with_server(scene: fn()) {
-  scenarios.run(main.main, settings: ["HARBORMASTER_TOKEN={harbormaster_token}"], scene)
-}
+pub fn with_server(scene: fn()) { with_server_on([], scene) }
 
-// Starts the server on data that an earlier release saved.
-pub fn with_saved_data(journal: [u8], scene: fn()) {
+// Starts the server on a disk that already has these files, each a path and its bytes.
+pub fn with_server_on(files: [(Str, [u8])], scene: fn()) {
   scenarios.run(
     main.main,
     settings: ["HARBORMASTER_TOKEN={harbormaster_token}"],
-    files: [("data/state.1", journal)],
+    files: files,
     scene,
   )
 }
@@ -24,45 +22,58 @@ pub fn with_token(name: Str, token: Str) -> TestClient {
   as_user(name).with_header("authorization", "Bearer {token}")
 }
 
-pub fn harbormaster() -> TestClient { with_token("harbormaster", harbormaster_token) }
-
+// Anyone who is signed in. `id` is what the server knows them by.
 pub data User { id: Text, client: TestClient }
 
+pub fn harbormaster() -> User {
+  User { id: "harbormaster", client: with_token("harbormaster", harbormaster_token) }
+}
+
 pub fn register(name: Str, role: Str) -> User {
-  reply = harbormaster().post("/people", json.object().put("name", name).put("role", role).finish())
+  reply = harbormaster().client
+    .post("/people", json.object().put("name", name).put("role", role).finish())
   expect reply.status() == 201
   User { id: reply.text_at("id"), client: as_user(name).with_login(reply) }
 }
 
-// A berth of 12 by 4 meters, with 2.5 meters of water.
-pub fn berth_json(name: Str, holder: User) -> Text {
-  sized_berth_json(name, holder, "12", "4", "2.5")
+// A berth's length, width and depth. The defaults are the usual berth.
+pub data BerthSize { length: Text = "12", width: Text = "4", depth: Text = "2.5" }
+
+fn BerthSize.json_fields(self) -> Text {
+  """
+    "length_m":{@length},"width_m":{@width},"depth_m":{@depth}
+    """
 }
 
-pub fn sized_berth_json(name: Str, holder: User, length: Str, width: Str, depth: Str) -> Text {
+pub fn berth_json(name: Str, holder: User, size: BerthSize = BerthSize {}) -> Text {
   """
-    \{"name":"{name}","holder":"{holder.id}","length_m":{length},"width_m":{width},"depth_m":{depth}}
+    \{"name":"{name}","holder":"{holder.id}",{size.json_fields()}}
     """
+}
+
+pub fn add_berth(name: Str, holder: User, size: BerthSize = BerthSize {}) -> Reply {
+  harbormaster().client.post("/berths", berth_json(name, holder, size))
 }
 
 // Registers a holder, and gives them a berth of the usual size.
 pub fn holder_of(berth: Str, name: Str = "hal") -> User {
   holder = register(name, "holder")
-  expect harbormaster().post("/berths", berth_json(berth, holder)).status() == 201
+  expect add_berth(berth, holder).status() == 201
   holder
 }
 
-pub fn set_depth(berth: Str, depth: Str) -> Reply {
-  harbormaster()
-    .put("/berths/{berth}/measurements", `{"length_m":12,"width_m":4,"depth_m":` + depth + "}")
+pub fn remeasure(berth: Str, size: BerthSize) -> Reply {
+  harbormaster().client.put("/berths/{berth}/measurements", "\{{size.json_fields()}}")
 }
 
+pub fn set_depth(berth: Str, depth: Str) -> Reply { remeasure(berth, BerthSize { depth }) }
+
 pub fn hand_over(berth: Str, to: User) -> Reply {
-  harbormaster().put("/berths/{berth}/holder", json.object().put("holder", to.id).finish())
+  harbormaster().client.put("/berths/{berth}/holder", json.object().put("holder", to.id).finish())
 }
 
 pub fn set_time_zone(name: Str) -> Reply {
-  harbormaster().put("/marina", json.object().put("time_zone", name).finish())
+  harbormaster().client.put("/marina", json.object().put("time_zone", name).finish())
 }
 
 // A scene starts on 2027-03-01, so `march(1)` is tonight. Days past 31 run on into April.
@@ -85,7 +96,7 @@ pub fn User.take_back(self, berth: Str, from: Int, until: Int) -> Reply {
 // A berth's nights from March 1, with "." if one isn't released, "o" if it's free and "X" if it's
 // booked. It ends with the last one that's released.
 pub fn chart(berth: Str) -> Text {
-  reply = harbormaster().get("/berths/{berth}/nights?from={march(1)}")
+  reply = harbormaster().client.get("/berths/{berth}/nights?from={march(1)}")
   var marks = ""
   for at in 0..reply.int_at("items.size") {
     while reply.text_at("items.{at}.date") > "{march(marks.size + 1)}" { marks.add(".") }
@@ -183,20 +194,19 @@ pub fn User.book_legs(self, legs: [Stop], hull: Hull = Hull {}) -> Reply {
 }
 
 // Sets up berths A to E, each with its own holder, and releases these nights. The usual boat is too
-// long for E. Returns the holders, in that order.
-pub fn five_berths(released: [Stop]) -> List<User> {
-  [("A", "11"), ("B", "12"), ("C", "12"), ("D", "16"), ("E", "10")].map(((name, length)) => {
-    holder = register("holder of {name}", "holder")
-    expect harbormaster()
-        .post("/berths", sized_berth_json(name, holder, length, "4", "2.5"))
-        .status()
-      == 201
-    for (berth, from, until) in released {
-      if berth == name { expect holder.release(berth, from, until).status() == 204 }
-    }
+// long for E. Returns each berth's holder, under the berth's name.
+pub fn five_berths(released: [Stop]) -> Map<Text, User> {
+  var holders = Map<Text, User>()
+  for (berth, length) in [("A", "11"), ("B", "12"), ("C", "12"), ("D", "16"), ("E", "10")] {
+    holders[berth] = register("holder of {berth}", "holder")
+    expect add_berth(berth, holders[berth], BerthSize { length }).status() == 201
+  }
 
-    holder
-  })
+  for (berth, from, until) in released {
+    expect holders[berth].release(berth, from, until).status() == 204
+  }
+
+  holders
 }
 
 pub const there_and_back: List<Stop> = [("A", 1, 3), ("B", 3, 5), ("A", 5, 8)]
@@ -214,7 +224,7 @@ pub fn User.cancel(self, stay: Str) -> Reply { @client.post("/stays/{stay}/cance
 
 // That day's movements, as in "A to B" or "null to A".
 pub fn movements(day: Int) -> List<Text> {
-  reply = harbormaster().get("/movements?date={march(day)}")
+  reply = harbormaster().client.get("/movements?date={march(day)}")
   List.filled_by(reply.int_at("items.size"), at => {
     "{reply.json_at("items.{at}.from")} to {reply.json_at("items.{at}.to")}".replace(`"`, "")
   })
@@ -225,5 +235,5 @@ pub fn column(reply: Reply, field: Str) -> List<Text> {
   List.filled_by(reply.int_at("items.size"), at => reply.text_at("items.{at}.{field}"))
 }
 
-// The status and the code of a refusal, as in "409 night_taken".
+// The status and the code of a refusal, as in "409 not_free".
 pub fn refusal(reply: Reply) -> Text { "{reply.status()} {reply.text_at("error")}" }

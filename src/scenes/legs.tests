@@ -1,15 +1,13 @@
 // Stays that move between berths.
-import server/scenarios { day, kill, move_clock, Reply, start }
+import server/scenarios { day, kill, move_clock, start }
 import ./helpers {
-  chart, column, five_berths, hand_over, harbormaster, legs_json, refusal, register, Stop,
-  there_and_back, to_and_fro, with_server,
+  BerthSize, chart, column, five_berths, hand_over, harbormaster, legs_json, refusal, register,
+  remeasure, Stop, there_and_back, to_and_fro, with_server,
 }
 
 with scenarios
 
-fn shorten(berth: Str) -> Reply {
-  harbormaster().put("/berths/{berth}/measurements", `{"length_m":10,"width_m":4,"depth_m":2.5}`)
-}
+const too_short = BerthSize { length: "10" }
 
 test "a stay has 1 to 8 legs, each of which begins when the one before ends, in another berth" {
   with_server(() => {
@@ -76,9 +74,9 @@ test "legs are refused as the first that fails would be, and none is booked" {
     ]
     for (legs, expected) in refused { expect refusal(vic.book_legs(legs)) == expected }
 
-    expect refusal(holders[0].book_legs([("A", 1, 4), ("B", 4, 4)])) == "403 wrong_role"
-    expect refusal(holders[0].book_legs([("A", 1, 1), ("B", 1, 4)])) == "400 no_nights"
-    expect refusal(holders[0].book("A", 1, 1)) == "400 no_nights"
+    expect refusal(holders["A"].book_legs([("A", 1, 4), ("B", 4, 4)])) == "403 wrong_role"
+    expect refusal(holders["A"].book_legs([("A", 1, 1), ("B", 1, 4)])) == "400 no_nights"
+    expect refusal(holders["A"].book("A", 1, 1)) == "400 no_nights"
     expect [chart("A"), chart("B"), chart("E")] == ["ooo", "...ooo", "ooooooo"]
     expect column(vic.client.get("/stays"), "id") == []
   })
@@ -94,7 +92,7 @@ test "a stay shows its legs, and is listed once under each of their berths" {
     expect stay.json_at("legs") == legs_json(there_and_back)
     expect chart("A") == "XXooXXX" and chart("B") == "ooXXooo"
 
-    for reader in [vic.client, harbormaster()] {
+    for reader in [vic.client, harbormaster().client] {
       for query in ["", "?berth=A", "?berth=B"] {
         expect reader.get("/stays{query}").json_at("items") == "[{stay.body}]"
       }
@@ -108,20 +106,21 @@ test "a berth is tied only by the nights that the boat still has in it" {
   with_server(() => {
     holders = five_berths([("A", 1, 8), ("B", 1, 8)])
     expect register("vic", "visitor").book_legs(there_and_back).status() == 201
-    expect refusal(holders[0].take_back("A", 3, 6)) == "409 would_evict"
-    expect refusal(holders[1].take_back("B", 4, 8)) == "409 would_evict"
-    expect holders[0].take_back("A", 3, 5).status() == 204 and chart("A") == "XX..XXX"
+    expect refusal(holders["A"].take_back("A", 3, 6)) == "409 would_evict"
+    expect refusal(holders["B"].take_back("B", 4, 8)) == "409 would_evict"
+    expect holders["A"].take_back("A", 3, 5).status() == 204 and chart("A") == "XX..XXX"
 
+    hope = register("hope", "holder")
     move_clock(day * 3)
     for berth in ["A", "B"] {
-      expect refusal(shorten(berth)) == "409 would_not_fit"
-      expect refusal(hand_over(berth, holders[2])) == "409 would_evict"
+      expect refusal(remeasure(berth, too_short)) == "409 would_not_fit"
+      expect refusal(hand_over(berth, hope)) == "409 would_evict"
     }
 
     move_clock(day)
-    expect refusal(shorten("A")) == "409 would_not_fit"
-    expect refusal(hand_over("A", holders[2])) == "409 would_evict"
-    expect shorten("B").status() == 200 and hand_over("B", holders[2]).status() == 200
+    expect refusal(remeasure("A", too_short)) == "409 would_not_fit"
+    expect refusal(hand_over("A", hope)) == "409 would_evict"
+    expect remeasure("B", too_short).status() == 200 and hand_over("B", hope).status() == 200
   })
 }
 
@@ -140,7 +139,7 @@ test "canceling frees the nights from tonight on in every berth, and the legs ar
     start([])
     expect vic.client.get("/stays/{id}").body == left.body
     expect chart("A") == "XXooooo" and chart("B") == "ooXoooo"
-    expect shorten("A").status() == 200 and shorten("B").status() == 200
+    expect remeasure("A", too_short).status() == 200 and remeasure("B", too_short).status() == 200
   })
 }
 

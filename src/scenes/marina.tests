@@ -11,7 +11,7 @@ test "the date is the one in the marina's time zone" with scenarios {
     expect vic.client.get("/marina").text_at("time_zone") == "UTC"
     expect vic.client.get("/marina").text_at("today") == "2027-03-01"
 
-    expect harbormaster().put("/marina", `{"time_zone":"Pacific/Honolulu"}`).status() == 200
+    expect set_time_zone("Pacific/Honolulu").status() == 200
     kill()
     start([])
     expect vic.client.get("/marina").text_at("today") == "2027-02-28"
@@ -23,8 +23,7 @@ test "the date is the one in the marina's time zone" with scenarios {
 test "only the harbormaster sets the time zone, and only to one that exists" with scenarios {
   with_server(() => {
     expect register("hal", "holder").client.put("/marina", `{"time_zone":"UTC"}`).status() == 403
-    expect refusal(harbormaster().put("/marina", `{"time_zone":"Atlantis"}`))
-      == "400 unknown_time_zone"
+    expect refusal(set_time_zone("Atlantis")) == "400 unknown_time_zone"
   })
 }
 
@@ -46,7 +45,7 @@ fn Mover.go_forward(self) {
   }
 }
 
-fn today() -> Text { harbormaster().get("/marina").text_at("today") }
+fn today() -> Text { harbormaster().client.get("/marina").text_at("today") }
 
 test "a boat's night doesn't come back once its berth has shrunk" with scenarios {
   mover = each(Mover.all)

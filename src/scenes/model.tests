@@ -1,23 +1,24 @@
 // Compares the server with a plain model, which is written from README.md and calls none of the
 // server's code.
-import json
 import server/scenarios { day, kill, move_clock, start }
 import ./helpers {
-  chart, column, harbormaster, holder_of, Hull, legs_of, march, movements, plan_json, refusal,
-  register, set_time_zone, User, with_server,
+  chart, column, hand_over, holder_of, Hull, legs_of, march, movements, plan_json, refusal,
+  register, set_depth, set_time_zone, User, with_server,
 }
 
 // Few values, so that actions often meet. They're counted from today, so that a long run doesn't
 // end up asking only about the past.
 type Which = Int where 0 <= it <= 1
 type DaysAhead = Int where -1 <= it <= 4
-type Length = Int where 1 <= it <= 4
-data Plan { days_ahead: DaysAhead, nights: Length }
+type NightCount = Int where 1 <= it <= 4
+data RelativeDates { days_ahead: DaysAhead, nights: NightCount }
 
 // Days are those of March.
-data Dates { first: Int, nights: Length }
+data Dates { first: Int, nights: NightCount }
 
-fn Plan.dates(self, today: Int) -> Dates { Dates { first: today + @days_ahead, nights: @nights } }
+fn RelativeDates.dates(self, today: Int) -> Dates {
+  Dates { first: today + @days_ahead, nights: @nights }
+}
 
 fn Dates.until(self) -> Int { @first + @nights }
 fn Dates.all(self) -> List<Int> { List.filled_by(@nights, at => @first + at) }
@@ -27,10 +28,10 @@ type Moves = (Bool, Bool, Bool)
 
 // A deep boat only fits a deep berth.
 type Action =
-  | release(Which, Plan)
-  | take_back(Which, Plan)
-  | book(Which, Plan, is_deep: Bool)
-  | book_legs(Which, Plan, moves: Moves, is_deep: Bool)
+  | release(Which, RelativeDates)
+  | take_back(Which, RelativeDates)
+  | book(Which, RelativeDates, is_deep: Bool)
+  | book_legs(Which, RelativeDates, moves: Moves, is_deep: Bool)
   | correct(u8, is_deep: Bool)
   | cancel(u8)
   | remeasure(Which, is_deep: Bool)
@@ -145,15 +146,15 @@ fn name_or_null(berth: Which?) -> Text {
 // Takes the action on both the server and the model, and expects the same answer.
 fn Model.play(edit self, action: Action, holders: [User], visitor: User) {
   match action {
-    :release(berth, plan) => {
-      dates = plan.dates(@today())
+    :release(berth, asked) => {
+      dates = asked.dates(@today())
       status =
         holders[@berths[berth].holder].release(names[berth], dates.first, dates.until()).status()
       expect status == @status(dates, true, 204)
       if status == 204 { @berths[berth].released.extend(dates.all()) }
     }
-    :take_back(berth, plan) => {
-      dates = plan.dates(@today())
+    :take_back(berth, asked) => {
+      dates = asked.dates(@today())
       status =
         holders[@berths[berth].holder].take_back(names[berth], dates.first, dates.until()).status()
       expect status == @status(dates, dates.all().all(night => @boats_in(berth, night) == 0), 204)
@@ -161,8 +162,8 @@ fn Model.play(edit self, action: Action, holders: [User], visitor: User) {
         @berths[berth].released.retain(night => not dates.all().has(night))
       }
     }
-    :book(berth, plan, is_deep) => {
-      dates = plan.dates(@today())
+    :book(berth, asked, is_deep) => {
+      dates = asked.dates(@today())
       hull = hull_of(is_deep)
       if dates.first >= @today() {
         offered = column(visitor.search(dates.first, dates.until(), hull), "berth")
@@ -175,8 +176,8 @@ fn Model.play(edit self, action: Action, holders: [User], visitor: User) {
         @add_stay(reply.text_at("id"), is_deep, dates.first, List.filled(dates.nights, berth))
       }
     }
-    :book_legs(first_berth, plan, moves, is_deep) => {
-      dates = plan.dates(@today())
+    :book_legs(first_berth, asked, moves, is_deep) => {
+      dates = asked.dates(@today())
       berths = List<Which>.filled_by(
         dates.nights,
         at => (first_berth + [moves.0, moves.1, moves.2][..at].count(it => it)) % 2,
@@ -223,8 +224,7 @@ fn Model.play(edit self, action: Action, holders: [User], visitor: User) {
       @stays[at].nights.retain((night, _) => night < today)
     }
     :remeasure(berth, is_deep) => {
-      body = `{"length_m":12,"width_m":4,"depth_m":` + (if is_deep { "2.5}" } else { "1.5}" })
-      status = harbormaster().put("/berths/{names[berth]}/measurements", body).status()
+      status = set_depth(names[berth], if is_deep { "2.5" } else { "1.5" }).status()
       would_ground =
         not is_deep and @stays.any(stay => stay.is_deep and @berths_to_come(stay).has(berth))
       expect status == if would_ground { 409 } else { 200 }
@@ -235,8 +235,7 @@ fn Model.play(edit self, action: Action, holders: [User], visitor: User) {
     }
     :hand_over(berth) => {
       (next, today) = (1 - @berths[berth].holder, @today())
-      body = json.object().put("holder", holders[next].id).finish()
-      status = harbormaster().put("/berths/{names[berth]}/holder", body).status()
+      status = hand_over(names[berth], holders[next]).status()
       is_booked = @stays.any(stay => @berths_to_come(stay).has(berth))
       expect status == if is_booked { 409 } else { 200 }
       if status == 200 {

@@ -18,11 +18,11 @@ test "the harbormaster sees each arrival, change of berth and departure, and nob
     (holders, vic) = (five_berths([("A", 1, 8), ("B", 1, 8)]), register("vic", "visitor"))
     stay = vic.book_legs(there_and_back)
     expect diary() == ["1: null to A", "3: A to B", "5: B to A", "8: A to null"]
-    expect harbormaster().get("/movements").body == """
+    expect harbormaster().client.get("/movements").body == """
       \{"items":[\{"stay":"{stay.text_at("id")}","boat":{stay.json_at("boat")},"from":null,"to":"A"}],"next":null}
       """
 
-    for other in [vic.client, holders[0].client] {
+    for other in [vic.client, holders["A"].client] {
       expect other.get("/movements?date=2027-03-03").status() == 403
     }
   })
@@ -58,20 +58,21 @@ test "movements are paged, latest booking first, and are for the marina's today 
     ids = [vic.book("A", 1, 2), vic.book("B", 1, 3), vic.book("C", 2, 3), vic.book("A", 2, 3)].map(
       stay => stay.text_at("id")
     )
-    first = harbormaster().get("/movements?date=2027-03-02&limit=2")
-    second = harbormaster().get("/movements?date=2027-03-02&limit=2&cursor={first.text_at("next")}")
+    first = harbormaster().client.get("/movements?date=2027-03-02&limit=2")
+    second =
+      harbormaster().client.get("/movements?date=2027-03-02&limit=2&cursor={first.text_at("next")}")
     expect column(first, "stay") == [ids[3], ids[2]] and column(second, "stay") == [ids[0]]
     expect second.json_at("next") == "null"
 
     move_clock(day)
-    expect column(harbormaster().get("/movements"), "stay") == [ids[3], ids[2], ids[0]]
+    expect column(harbormaster().client.get("/movements"), "stay") == [ids[3], ids[2], ids[0]]
     _ = set_time_zone("Etc/GMT+12")
-    expect column(harbormaster().get("/movements"), "stay") == [ids[1], ids[0]]
+    expect column(harbormaster().client.get("/movements"), "stay") == [ids[1], ids[0]]
 
     for date in ["0000-01-01", "9999-12-31"] {
-      expect column(harbormaster().get("/movements?date={date}"), "stay") == []
+      expect column(harbormaster().client.get("/movements?date={date}"), "stay") == []
     }
 
-    expect refusal(harbormaster().get("/movements?date=2027-02-30")) == "400 bad_request"
+    expect refusal(harbormaster().client.get("/movements?date=2027-02-30")) == "400 bad_request"
   })
 }

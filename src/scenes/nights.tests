@@ -1,5 +1,5 @@
 import server/scenarios { day, move_clock }
-import ./helpers { chart, harbormaster, holder_of, march, refusal, register, User, with_server }
+import ./helpers { chart, harbormaster, holder_of, march, refusal, register, with_server }
 
 test "a release ends on the morning of its last date, and releases may overlap" with scenarios {
   with_server(() => {
@@ -20,7 +20,7 @@ test "only its holder releases a berth's nights" with scenarios {
       expect other.client.get("/berths/A1/nights").status() == 404
     }
 
-    expect User { id: "", client: harbormaster() }.release("A1", 3, 5).status() == 403
+    expect harbormaster().release("A1", 3, 5).status() == 403
     expect chart("A1") == ""
   })
 }

@@ -1,20 +1,21 @@
 import server/scenarios { as_user, kill, start }
-import ./helpers { chart, column, harbormaster, movements, refusal, User, with_saved_data }
+import ./helpers { chart, column, harbormaster, movements, refusal, User, with_server_on }
 
 // The release before legs saved this. Hal has released March 1 to 8 of berth A. Vic booked 5 to 7
 // and canceled, and then booked 1 to 4.
 const before_legs: [u8] = embed "golden/before_legs.state"
 
 fn sign_in_again(name: Str, id: Str) -> User {
-  User { id, client: as_user(name).with_login(harbormaster().post("/people/{id}/token", "")) }
+  reply = harbormaster().client.post("/people/{id}/token", "")
+  User { id, client: as_user(name).with_login(reply) }
 }
 
 test "a stay that was saved before there were legs has one, and still holds its nights"
     with scenarios {
-  with_saved_data(before_legs, () => {
-    people = column(harbormaster().get("/people"), "id")
+  with_server_on([("data/state.1", before_legs)], () => {
+    people = column(harbormaster().client.get("/people"), "id")
     (hal, vic) = (sign_in_again("hal", people[0]), sign_in_again("vic", people[1]))
-    stays = harbormaster().get("/stays?berth=A")
+    stays = harbormaster().client.get("/stays?berth=A")
     expect column(stays, "status") == ["confirmed", "canceled"]
     expect stays.json_at("items.0.legs")
       == `[{"berth":"A","arrival":"2027-03-01","departure":"2027-03-04"}]`

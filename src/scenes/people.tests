@@ -15,20 +15,21 @@ test "only the harbormaster registers people" with scenarios {
       == 401
     expect register("hal", "holder").client.post("/people", new_visitor).status() == 403
     expect register("vic", "visitor").client.post("/people", new_visitor).status() == 403
-    expect harbormaster().post("/people", new_visitor).text_at("name") == "Vera"
+    expect harbormaster().client.post("/people", new_visitor).text_at("name") == "Vera"
   })
 }
 
 test "a person needs a name, and can't be another harbormaster" with scenarios {
   with_server(() => {
-    expect harbormaster().post("/people", `{"name":" ","role":"visitor"}`).status() == 400
-    expect harbormaster().post("/people", `{"name":"Eve","role":"harbormaster"}`).status() == 400
+    expect harbormaster().client.post("/people", `{"name":" ","role":"visitor"}`).status() == 400
+    expect harbormaster().client.post("/people", `{"name":"Eve","role":"harbormaster"}`).status()
+      == 400
   })
 }
 
 test "a token outlasts a crash, though it's never written to disk" with scenarios {
   with_server(() => {
-    token = harbormaster()
+    token = harbormaster().client
       .with_header("idempotency-key", "k")
       .post("/people", new_visitor)
       .text_at("token")
@@ -42,16 +43,16 @@ test "a token outlasts a crash, though it's never written to disk" with scenario
 test "a token stops working once it's replaced or withdrawn" with scenarios {
   with_server(() => {
     vic = register("vic", "visitor")
-    replaced = as_user("vic").with_login(harbormaster().post("/people/{vic.id}/token", ""))
+    replaced = as_user("vic").with_login(harbormaster().client.post("/people/{vic.id}/token", ""))
 
     // Someone who is signed in gets 403 here, and a stranger gets 401.
     expect vic.client.get("/people").status() == 401
     expect replaced.get("/people").status() == 403
 
-    expect harbormaster().delete("/people/{vic.id}/token").status() == 204
+    expect harbormaster().client.delete("/people/{vic.id}/token").status() == 204
     expect replaced.get("/people").status() == 401
-    expect harbormaster().get("/people").json_at("items.0.has_token") == "false"
-    expect harbormaster().post("/people/nobody/token", "").status() == 404
+    expect harbormaster().client.get("/people").json_at("items.0.has_token") == "false"
+    expect harbormaster().client.post("/people/nobody/token", "").status() == 404
   })
 }
 
@@ -64,8 +65,8 @@ fn write_during(revocation: Revocation, user: User, write: concurrent fn() -> Re
   set_disk_fault(:slow(2s))
   (revoked, written) = tasks.all(
     () => match revocation {
-      :withdraw => harbormaster().delete(path).status() == 204
-      :replace => harbormaster().post(path, "").status() == 201
+      :withdraw => harbormaster().client.delete(path).status() == 204
+      :replace => harbormaster().client.post(path, "").status() == 201
     },
     () => {
       wait(1s)
@@ -92,7 +93,7 @@ test "a write that's waiting when its token is withdrawn or replaced saves nothi
     expect refusal(write_during(revocation, hal, () => hal.take_back("A1", 4, 6)))
       == "401 token_withdrawn"
     expect chart("A1") == "Xoooo"
-    expect harbormaster().get("/stays").int_at("items.size") == 1
+    expect harbormaster().client.get("/stays").int_at("items.size") == 1
   })
 }
 
@@ -108,10 +109,10 @@ test "a write that's waiting when someone else's token is withdrawn is saved" wi
 test "people are listed in pages, in the order that they were registered" with scenarios {
   with_server(() => {
     for name in ["cy", "al", "bo"] { _ = register(name, "holder") }
-    first = harbormaster().get("/people?limit=2")
+    first = harbormaster().client.get("/people?limit=2")
     expect first.text_at("items.0.name") == "cy" and first.text_at("items.1.name") == "al"
 
-    last = harbormaster().get("/people?limit=2&cursor={first.text_at("next")}")
+    last = harbormaster().client.get("/people?limit=2&cursor={first.text_at("next")}")
     expect last.text_at("items.0.name") == "bo" and last.json_at("next") == "null"
   })
 }

@@ -1,7 +1,6 @@
 import server/scenarios
 import ./helpers {
-  column, five_berths, harbormaster, Hull, plan_json, refusal, register, to_and_fro, User,
-  with_server,
+  column, five_berths, harbormaster, Hull, plan_json, refusal, register, to_and_fro, with_server,
 }
 
 with scenarios
@@ -14,7 +13,7 @@ test "a plan moves between berths that the boat fits, unless one berth will do" 
     expect vic.plan(1, 8).body == plan_json([("A", 1, 4), ("B", 4, 8)])
     expect vic.plan(1, 10).body == `{"legs":[],"nights_without_berth":["2027-03-08","2027-03-09"]}`
 
-    _ = holders[3].release("D", 1, 8)
+    _ = holders["D"].release("D", 1, 8)
     expect vic.plan(1, 8).body == plan_json([("D", 1, 8)])
   })
 }
@@ -40,7 +39,7 @@ test "a plan has at most 8 legs, and can be booked" {
 
 test "a plan is refused as a search is" {
   with_server(() => {
-    (hal, vic) = (copy five_berths([("A", 1, 4)])[0], register("vic", "visitor"))
+    (hal, vic) = (copy five_berths([("A", 1, 4)])["A"], register("vic", "visitor"))
     for (arrival, departure) in [(3, 3), (0, 3), (1, 1098)] {
       for user in [copy vic, copy hal] {
         refused = user.plan(arrival, departure)
@@ -50,6 +49,6 @@ test "a plan is refused as a search is" {
 
     expect vic.plan(1, 3, Hull { draft: "0" }).status() == 400
     expect refusal(hal.plan(1, 3)) == "403 wrong_role"
-    expect User { id: "", client: harbormaster() }.plan(1, 3).body == plan_json([("A", 1, 3)])
+    expect harbormaster().plan(1, 3).body == plan_json([("A", 1, 3)])
   })
 }

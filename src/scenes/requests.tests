@@ -33,12 +33,12 @@ test "a token is neither replaced nor withdrawn by a request that has a field" w
     vic = register("vic", "visitor")
     token = "/people/{vic.id}/token"
     for method in ["POST", "DELETE"] {
-      expect harbormaster().call(method, token, leave_early).status() == 400
+      expect harbormaster().client.call(method, token, leave_early).status() == 400
       expect vic.client.get("/marina").status() == 200
     }
 
-    expect harbormaster().call("POST", token, nothing).status() == 201
-    expect harbormaster().call("DELETE", token, nothing).status() == 204
+    expect harbormaster().client.call("POST", token, nothing).status() == 201
+    expect harbormaster().client.call("DELETE", token, nothing).status() == 204
   })
 }
 
@@ -53,7 +53,7 @@ test "a slip in a query is refused, and named" with scenarios {
   )
   with_server(() => {
     _ = holder_of("A1")
-    reply = harbormaster().get(target)
+    reply = harbormaster().client.get(target)
     expect reply.status() == 400 and reply.text_at("field") == field
   })
 }
@@ -63,7 +63,7 @@ test "an empty cursor is the first page, and the health check takes any query" w
     _ = holder_of("A1").release("A1", 1, 5)
     id = register("vic", "visitor").book("A1", 2, 4).text_at("id")
     for query in ["date={march(2)}&limit=5&cursor=", "&%64ate={march(2)}&"] {
-      expect column(harbormaster().get("/movements?{query}"), "stay") == [id]
+      expect column(harbormaster().client.get("/movements?{query}"), "stay") == [id]
     }
 
     expect anonymous().get("/healthz?x=1").status() == 200
@@ -93,7 +93,7 @@ test "every route names an unknown field in a query or a body, once the caller h
     with scenarios {
   (query, body) = each(("?colour=red", ""), ("?colour", ""), ("", `{"colour":"red"}`))
   for_every_route((method, path) => {
-    reply = harbormaster().call(method, path + query, body)
+    reply = harbormaster().client.call(method, path + query, body)
     expect refusal(reply) == "400 unknown_name" and reply.text_at("field") == "colour"
     expect anonymous().call(method, path + query, body).status() == 401
   })
@@ -108,7 +108,7 @@ test "every route names an empty query field, even one that another route takes"
   for_every_route((method, path) => {
     is_search = path == "/vacancies" or path == "/plan"
     query = if is_search { "{rest}&{field}=" } else { "{field}=" }
-    reply = harbormaster().call(method, "{path}?{query}", "")
+    reply = harbormaster().client.call(method, "{path}?{query}", "")
     expect reply.status() == 400 and reply.text_at("field") == field
   })
 }
@@ -141,7 +141,7 @@ test "every list takes a cursor and a limit, by GET or HEAD" with scenarios {
     _ = holder_of("A1")
     for list in ["/people", "/berths", "/berths/A1/nights", "/stays", "/movements"] {
       for method in ["GET", "HEAD"] {
-        expect harbormaster().call(method, "{list}?cursor=&limit=1", "").status() == 200
+        expect harbormaster().client.call(method, "{list}?cursor=&limit=1", "").status() == 200
       }
     }
   })

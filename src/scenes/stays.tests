@@ -94,10 +94,10 @@ test "a stay is seen only by its visitor and the harbormaster" with scenarios {
     expect column(vic.client.get("/stays"), "id") == [second, first]
     expect column(vic.client.get("/stays?berth=A1"), "id") == [first]
     expect column(hal.client.get("/stays?berth=A1"), "id") == []
-    expect column(harbormaster().get("/stays"), "id") == [vals, second, first]
-    expect column(harbormaster().get("/stays?berth=A1"), "id") == [vals, first]
+    expect column(harbormaster().client.get("/stays"), "id") == [vals, second, first]
+    expect column(harbormaster().client.get("/stays?berth=A1"), "id") == [vals, first]
 
-    readers = [vic.client, harbormaster(), val.client, hal.client]
+    readers = [vic.client, harbormaster().client, val.client, hal.client]
     expect readers.map(reader => reader.get("/stays/{first}").status()) == [200, 200, 404, 404]
     expect not hal.client.get("/berths/A1/nights").contains(first)
   })

@@ -1,7 +1,7 @@
 import server/scenarios
 import ./helpers {
-  column, five_berths, plan_json, harbormaster, holder_of, Hull, refusal, register,
-  sized_berth_json, with_server,
+  add_berth, BerthSize, column, five_berths, holder_of, Hull, plan_json, refusal, register,
+  with_server,
 }
 
 test "a berth is offered only if every night is released" with scenarios {
@@ -94,7 +94,7 @@ test "the shortest berth comes first, then the narrowest, the shallowest and the
       ("D", "12", "4", "2.5"),
     ]
     for (name, length, width, depth) in berths {
-      _ = harbormaster().post("/berths", sized_berth_json(name, hal, length, width, depth))
+      _ = add_berth(name, hal, BerthSize { length, width, depth })
       _ = hal.release(name, 3, 6)
     }
 
