@@ -91,8 +91,10 @@ test "the past is closed by a change that relies on it, and stays as it was" {
 test "the past is left open by a change to a stay that hasn't begun" {
   expect broken_rule("vic", :visitor, state => cancel_vics(edit state, 1), today: 1) == ""
   expect broken_rule("vic", :visitor, state => set_draft(edit state, "vics", 1), today: 1) == ""
-  expect broken_rule("vic", :visitor, state => set_draft(edit state, "vics", 1, today: 1), today: 1)
-    == "changing a stay that hasn't begun doesn't close the past"
+  expect broken_rule("vic", :visitor, state => {
+    set_draft(edit state, "vics", 1)
+    state.closed_before = 1
+  }, today: 1) == "changing a stay that hasn't begun doesn't close the past"
 }
 
 test "only a holder releases nights or takes them back" {
@@ -180,9 +182,8 @@ test "a stay is only canceled by its visitor or the harbormaster, and from today
     == changed
 }
 
-fn set_draft(edit state: State, id: Str, draft: fit.Meters, today: Day = 0) {
+fn set_draft(edit state: State, id: Str, draft: fit.Meters) {
   _ = state.stays.update(id, stay => { stay.boat.size.draft = draft })
-  state.closed_before = today
 }
 
 test "only its visitor or the harbormaster corrects a stay's boat, and nothing else changes with it" {
@@ -208,8 +209,11 @@ test "only its visitor or the harbormaster corrects a stay's boat, and nothing e
   }) == "a night stays booked while its stay holds it"
 
   // A stay that's over or canceled keeps its boat.
-  expect broken_rule("vic", :visitor, state => set_draft(edit state, "vics", 1, today: 3), today: 3)
-    == changed
+  expect broken_rule("vic", :visitor, state => {
+    set_draft(edit state, "vics", 1)
+    state.closed_before = 3
+  }, today: 3) == changed
+
   var canceled = marina()
   cancel_vics(edit canceled, 0)
   expect broken_rule("vic", :visitor, state => set_draft(edit state, "vics", 1), before: canceled)
@@ -230,13 +234,10 @@ test "a corrected boat fits every leg that has a night to come" {
     (5, 2.21, aground),
   ]
   for (today, draft, expected) in cases {
-    expect broken_rule(
-      "val",
-      :visitor,
-      state => set_draft(edit state, "vals", draft, today),
-      today,
-      before,
-    ) == expected
+    expect broken_rule("val", :visitor, state => {
+      set_draft(edit state, "vals", draft)
+      state.closed_before = today
+    }, today, before) == expected
   }
 }
 

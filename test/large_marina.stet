@@ -61,15 +61,12 @@ fn add_berth(at: Int, holder: Registered, from: time.Date, until: time.Date) {
   _ = client(holder.token).post("/berths/B{at}/release", :json(dates.finish()))
 }
 
-// Returns the status.
+fn booking_json(take legs: List<Leg>) -> Text { json.encode(Booking { boat: Boat {}, legs }) }
+
+// Asks for the whole period in berth B0, and returns the status.
 fn book(visitor: Registered, arrival: time.Date, departure: time.Date) -> Int {
-  boat = json.object().put("name", "Tern").put("length_m", 10).put("beam_m", 3).put("draft_m", 2)
-  booking = json.object()
-    .put("berth", "B0")
-    .object("boat", boat)
-    .put("arrival", arrival)
-    .put("departure", departure)
-  request = web.Request { method: "POST", body: :json(booking.finish()) }
+  booking = booking_json([Leg { berth: "B0", arrival, departure }])
+  request = web.Request { method: "POST", body: :json(booking) }
   :response(reply) = client(visitor.token).send("/stays", request) else panic("there was no reply")
   reply.status
 }
@@ -97,7 +94,7 @@ fn book_eight_legs(visitor: Registered, arrival: time.Date, departure: time.Date
     List.filled_by(8, at => arrival.plus_days(at * 137) else panic("that's a date")) + [departure]
   legs =
     List.filled_by(8, at => Leg { berth: "B{at + 1}", arrival: move[at], departure: move[at + 1] })
-  client(visitor.token).post_json<Stay>("/stays", json.encode(Booking { boat: Boat {}, legs }))
+  client(visitor.token).post_json<Stay>("/stays", booking_json(legs))
 }
 
 fn correct_to_huge_boat(visitor: Registered, stay: Stay) {
