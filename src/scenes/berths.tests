@@ -27,6 +27,14 @@ test "one berth can't be entered twice" with scenarios {
   })
 }
 
+test "a berth's name has at most 32 characters" with scenarios {
+  with_server(() => {
+    hal = register("hal", "holder")
+    expect add_berth("C".repeat(32), hal).status() == 201
+    expect add_berth("C".repeat(33), hal).status() == 400
+  })
+}
+
 test "a measurement is a whole number of centimeters, and is never rounded" with scenarios {
   with_server(() => {
     hal = register("hal", "holder")

@@ -1,5 +1,7 @@
 import server/scenarios { day, move_clock }
-import ./helpers { chart, harbormaster, holder_of, refusal, register, with_server }
+import ./helpers {
+  chart, column, deep_and_long_berths, harbormaster, holder_of, refusal, register, with_server,
+}
 
 test "canceled nights are free again, and canceling twice doesn't evict the next visitor"
     with scenarios {
@@ -55,5 +57,20 @@ test "a stay can still be cut short before its last night" with scenarios {
     id = vic.book("A1", 1, 3).text_at("id")
     move_clock(day)
     expect vic.cancel(id).text_at("status") == "cut_short" and chart("A1") == "Xo"
+  })
+}
+
+test "retrying a booking that was canceled gets the first reply, and books nothing" with scenarios {
+  with_server(() => {
+    _ = deep_and_long_berths()
+    vic = register("vic", "visitor")
+    first = vic.retrying().book("A", 1, 4)
+    expect vic.cancel(first.text_at("id")).status() == 200
+
+    retry = vic.retrying().book("A", 1, 4)
+    expect retry.status() == 201 and retry.text_at("status") == "confirmed"
+    expect retry.body == first.body
+    expect column(vic.client.get("/stays"), "status") == ["canceled"]
+    expect register("val", "visitor").book("A", 1, 4).status() == 201
   })
 }

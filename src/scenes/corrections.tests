@@ -1,8 +1,8 @@
 // Correcting the boat on a stay.
 import server/scenarios { day, kill, move_clock, Reply, start }
 import ./helpers {
-  boat_json, chart, column, harbormaster, holder_of, Hull, march, movements, refusal, register,
-  set_depth, User, with_server,
+  boat_json, chart, column, deep_and_long_berths, harbormaster, holder_of, Hull, march, movements,
+  refusal, register, set_depth, Stop, User, with_server,
 }
 
 with scenarios
@@ -153,6 +153,26 @@ test "a boat that doesn't fit is refused, even from the harbormaster, and the st
   })
 }
 
+fn expect_too_great(dimension: Str, reply: Reply) {
+  expect refusal(reply) == "409 does_not_fit"
+  expect reply.text_at("message") == "The boat's {dimension} is too great for this berth."
+}
+
+test "a correction and a booking each name the first dimension that's too great in the first leg" {
+  (first, second, dimension) = each(("A", "B", "length"), ("B", "A", "draft"))
+  with_server(() => {
+    _ = deep_and_long_berths()
+    vic = register("vic", "visitor")
+    legs: List<Stop> = [(first, 1, 3), (second, 3, 5)]
+    id = vic.book_legs(legs).text_at("id")
+
+    larger = Hull { length: "13", draft: "2.5" }
+    expect_too_great(dimension, vic.correct(id, "Tern", larger))
+    expect_too_great(dimension, vic.book_legs(legs, larger))
+    expect_too_great("beam", vic.book("A", 1, 3, Hull { beam: "3.7", draft: "2.8" }))
+  })
+}
+
 test "the new boat has to fit a later leg, whose berth then has to go on fitting it" {
   with_server(() => {
     Marina { vic, id, .. } = open_marina()
@@ -185,12 +205,11 @@ test "the new boat needn't fit a berth that the stay has left for good" {
 test "a retry gets the first reply, and doesn't undo a later correction" {
   with_server(() => {
     Marina { vic, id, .. } = open_marina()
-    retrying = User { ..vic, client: vic.client.with_header("idempotency-key", "key") }
-    first = retrying.correct(id, "Petrel", petrel)
+    first = vic.retrying().correct(id, "Petrel", petrel)
     later = vic.correct(id, "Puffin")
     kill()
     start([])
-    retry = retrying.correct(id, "Petrel", petrel)
+    retry = vic.retrying().correct(id, "Petrel", petrel)
     expect retry.status() == 200 and retry.body == first.body
     expect shown(id).body == later.body
   })

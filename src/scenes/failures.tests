@@ -3,8 +3,7 @@
 import tasks
 import server/scenarios { power_loss, Reply, start }
 import ./helpers {
-  booking_json, chart, column, five_berths, harbormaster, holder_of, Hull, register, set_depth,
-  User, with_server,
+  chart, column, five_berths, harbormaster, holder_of, Hull, register, set_depth, User, with_server,
 }
 
 test "whatever fails, a release or a return is all or nothing, and is kept if it was acknowledged"
@@ -26,8 +25,7 @@ test "whatever fails, a release or a return is all or nothing, and is kept if it
 // The first two skippers want the same night, and the third has nights to themselves.
 fn ask(skippers: [User], at: Int) -> Reply {
   (arrival, departure) = [(1, 3), (2, 4), (4, 6)][at]
-  skippers[at].client.with_header("idempotency-key", "key")
-    .post("/stays", booking_json("A1", arrival, departure))
+  skippers[at].retrying().book("A1", arrival, departure)
 }
 
 test "whatever fails, a confirmed stay is kept, and a retry neither doubles it nor loses it"

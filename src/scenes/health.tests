@@ -1,8 +1,8 @@
 import tasks
 import server/scenarios { anonymous, kill, served_routes, set_disk_fault, start, wait }
 import ./helpers {
-  add_berth, booking_json, column, hand_over, harbormaster, holder_of, Hull, refusal, register,
-  set_depth, set_time_zone, with_server,
+  add_berth, column, hand_over, harbormaster, holder_of, Hull, refusal, register, set_depth,
+  set_time_zone, with_server,
 }
 
 // What the health check says a second from now.
@@ -71,14 +71,13 @@ test "nothing that callers send makes a failing desk look healthy" with scenario
   with_server(() => {
     (hal, vic) = (holder_of("A1"), register("vic", "visitor"))
     _ = hal.release("A1", 1, 9)
-    retrying = vic.client.with_header("idempotency-key", "key")
-    expect retrying.post("/stays", booking_json("A1", 1, 4)).status() == 201
+    expect vic.retrying().book("A1", 1, 4).status() == 201
 
     set_disk_fault(:error)
     for _ in 0..3 {
       _ = tasks.all(
         () => vic.book("A1", 5, 8),
-        () => retrying.post("/stays", booking_json("A1", 1, 4)),
+        () => vic.retrying().book("A1", 1, 4),
         () => hal.release("A1", 1, 9),
       )
       expect vic.search(5, 8).status() == 200 and health() == 503

@@ -29,6 +29,11 @@ pub fn harbormaster() -> User {
   User { id: "harbormaster", client: with_token("harbormaster", harbormaster_token) }
 }
 
+// The same user, sending one idempotency key with every request.
+pub fn User.retrying(self) -> User {
+  User { ..self, client: @client.with_header("idempotency-key", "key") }
+}
+
 pub fn register(name: Str, role: Str) -> User {
   reply = harbormaster().client
     .post("/people", json.object().put("name", name).put("role", role).finish())
@@ -109,7 +114,7 @@ pub fn chart(berth: Str) -> Text {
 // A boat's length, beam and draft.
 pub data Hull { length: Text = "10", beam: Text = "3.4", draft: Text = "1.8" }
 
-fn search_query(arrival: Int, departure: Int, hull: Hull) -> Text {
+pub fn search_query(arrival: Int, departure: Int, hull: Hull = Hull {}) -> Text {
   dates = "arrival={march(arrival)}&departure={march(departure)}"
   "{dates}&length_m={hull.length}&beam_m={hull.beam}&draft_m={hull.draft}"
 }
@@ -191,6 +196,17 @@ pub fn legs_booking_json(legs: [Stop], hull: Hull = Hull {}, boat_name: Str = "T
 
 pub fn User.book_legs(self, legs: [Stop], hull: Hull = Hull {}) -> Reply {
   @client.post("/stays", legs_booking_json(legs, hull))
+}
+
+// Gives one holder berth A, which is the deeper, and B, which is the longer. Both are released from
+// March 1 until March 15. Returns the holder.
+pub fn deep_and_long_berths() -> User {
+  hal = register("hal", "holder")
+  for (berth, size) in [("A", BerthSize { depth: "3" }), ("B", BerthSize { length: "14" })] {
+    expect add_berth(berth, hal, size).status() == 201 and hal.release(berth, 1, 15).status() == 204
+  }
+
+  hal
 }
 
 // Sets up berths A to E, each with its own holder, and releases these nights. The usual boat is too

@@ -1,7 +1,7 @@
 import server/scenarios { day, kill, move_clock, start }
 import ./helpers {
-  column, five_berths, harbormaster, movements, refusal, register, set_time_zone, there_and_back,
-  with_server,
+  column, deep_and_long_berths, five_berths, harbormaster, march, movements, refusal, register,
+  set_time_zone, there_and_back, with_server,
 }
 
 with scenarios
@@ -25,6 +25,17 @@ test "the harbormaster sees each arrival, change of berth and departure, and nob
     for other in [vic.client, holders["A"].client] {
       expect other.get("/movements?date=2027-03-03").status() == 403
     }
+  })
+}
+
+test "a boat with two stays in a row is listed as arriving, and then as leaving" {
+  with_server(() => {
+    _ = deep_and_long_berths()
+    vic = register("vic", "visitor")
+    (first, second) = (vic.book("A", 1, 4).text_at("id"), vic.book("A", 4, 6).text_at("id"))
+    expect movements(4) == ["null to A", "A to null"]
+    expect column(harbormaster().client.get("/movements?date={march(4)}"), "stay")
+      == [second, first]
   })
 }
 

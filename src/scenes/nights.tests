@@ -1,5 +1,7 @@
 import server/scenarios { day, move_clock }
-import ./helpers { chart, harbormaster, holder_of, march, refusal, register, with_server }
+import ./helpers {
+  chart, deep_and_long_berths, harbormaster, holder_of, march, refusal, register, with_server,
+}
 
 test "a release ends on the morning of its last date, and releases may overlap" with scenarios {
   with_server(() => {
@@ -56,5 +58,23 @@ test "a berth's nights are listed in pages, from today unless asked otherwise" w
     last = hal.client.get("/berths/A1/nights?limit=2&cursor={first.text_at("next")}")
     expect last.body == `{"items":[{"date":"2027-03-05","status":"free"}],"next":null}`
     expect chart("A1") == "ooooo"
+  })
+}
+
+test "a cursor keeps its place in its own berth's nights, and gets another's first page"
+    with scenarios {
+  with_server(() => {
+    hal = deep_and_long_berths()
+    next = hal.client.get("/berths/A/nights?from={march(5)}&limit=2").text_at("next")
+    cases: List<(Text, Int, Text, Int)> = [
+      ("A", 5, next, 7),
+      ("A", 1, next, 7),
+      ("B", 5, next, 5),
+      ("A", 5, "nonsense", 5),
+    ]
+    for (berth, from, cursor, first) in cases {
+      page = hal.client.get("/berths/{berth}/nights?from={march(from)}&cursor={cursor}")
+      expect page.text_at("items.0.date") == "{march(first)}"
+    }
   })
 }

@@ -3,7 +3,7 @@ import server/scenarios {
   anonymous, as_user, count_writes_containing, kill, Reply, set_disk_fault, start, wait,
 }
 import ./helpers {
-  chart, harbormaster, holder_of, refusal, register, User, with_server, with_token,
+  chart, column, harbormaster, holder_of, refusal, register, User, with_server, with_token,
 }
 
 const new_visitor = `{"name":"Vera","role":"visitor"}`
@@ -29,14 +29,23 @@ test "a person needs a name, and can't be another harbormaster" with scenarios {
 
 test "a token outlasts a crash, though it's never written to disk" with scenarios {
   with_server(() => {
-    token = harbormaster().client
-      .with_header("idempotency-key", "k")
-      .post("/people", new_visitor)
-      .text_at("token")
+    token = harbormaster().retrying().client.post("/people", new_visitor).text_at("token")
     kill()
     start([])
     expect with_token("vera", token).post("/people", new_visitor).status() == 403
     expect count_writes_containing(token) == 0
+  })
+}
+
+test "retrying a registration shows no token, and registers nobody" with scenarios {
+  with_server(() => {
+    first = harbormaster().retrying().client.post("/people", new_visitor)
+    expect first.status() == 201
+
+    retry = harbormaster().retrying().client.post("/people", new_visitor)
+    expect refusal(retry) == "409 already_done"
+    expect not retry.body.contains(`"token"`) and not retry.contains(first.text_at("token"))
+    expect column(harbormaster().client.get("/people"), "name") == ["Vera"]
   })
 }
 

@@ -1,6 +1,7 @@
 import server/scenarios
 import ./helpers {
-  column, five_berths, harbormaster, Hull, plan_json, refusal, register, to_and_fro, with_server,
+  column, deep_and_long_berths, five_berths, harbormaster, Hull, plan_json, refusal, register,
+  search_query, to_and_fro, with_server,
 }
 
 with scenarios
@@ -50,5 +51,17 @@ test "a plan is refused as a search is" {
     expect vic.plan(1, 3, Hull { draft: "0" }).status() == 400
     expect refusal(hal.plan(1, 3)) == "403 wrong_role"
     expect harbormaster().plan(1, 3).body == plan_json([("A", 1, 3)])
+  })
+}
+
+test "a holder's search or plan gets 400 for an unknown field or no nights, before its 403" {
+  path = each("/vacancies", "/plan")
+  with_server(() => {
+    hal = deep_and_long_berths()
+    expect refusal(hal.client.get("{path}?{search_query(1, 4)}")) == "403 wrong_role"
+
+    limited = hal.client.get("{path}?{search_query(1, 4)}&limit=5")
+    expect refusal(limited) == "400 unknown_name" and limited.text_at("field") == "limit"
+    expect refusal(hal.client.get("{path}?{search_query(1, 1)}")) == "400 no_nights"
   })
 }

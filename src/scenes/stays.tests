@@ -1,6 +1,9 @@
 import tasks
 import server/scenarios
-import ./helpers { chart, column, harbormaster, holder_of, Hull, refusal, register, with_server }
+import ./helpers {
+  booking_json, chart, column, deep_and_long_berths, harbormaster, holder_of, Hull, refusal,
+  register, with_server,
+}
 
 test "a stay is confirmed only if every night is released" with scenarios {
   with_server(() => {
@@ -35,6 +38,17 @@ test "a boat that's a centimeter too large is refused, and told in which dimensi
     }
 
     expect vic.book("A1", 3, 6, largest).status() == 201
+  })
+}
+
+test "a boat's name has at most 320 bytes" with scenarios {
+  with_server(() => {
+    _ = deep_and_long_berths()
+    vic = register("vic", "visitor")
+    for (letters, status) in [(161, 400), (160, 201)] {
+      booking = booking_json("A", 1, 4, boat_name: "å".repeat(letters))
+      expect vic.client.post("/stays", booking).status() == status
+    }
   })
 }
 
