@@ -1,17 +1,17 @@
 // The routes for the harbormaster's register of berths.
 import json { Json }
 import server/http { Created, Reply, Request, Response, SignedIn, Staff }
-import server/verbs { Verbs }
 import ./fit { Meters, Space }
 import ./paging { Listing, Paging }
+import ./routing { Routes }
 import ./state { Berth, BerthName, database, viewer_for }
 
-pub fn add_routes(edit router: http.Router<Text>) {
-  router.write("POST /berths", add)
-  router.read("GET /berths", list)
-  router.read("GET /berths/:name", show)
-  router.write("PUT /berths/:name/measurements", remeasure)
-  router.write("PUT /berths/:name/holder", hand_over)
+pub fn add_routes(edit routes: any Routes of Text) {
+  routes.add_write("POST /berths", add)
+  routes.add_read("GET /berths", list)
+  routes.add_read("GET /berths/:name", show)
+  routes.add_write("PUT /berths/:name/measurements", remeasure)
+  routes.add_write("PUT /berths/:name/holder", hand_over)
 }
 
 // A berth as it's sent and shown.

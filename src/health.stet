@@ -36,7 +36,7 @@ pub fn SavingStatus.start_trial(edit self) -> Bool {
 
 pub fn SavingStatus.end_trial(edit self, was_saved: Bool) { @is_working = was_saved }
 
-pub fn add_routes(edit router: http.Router<Text>) {
+pub fn add_check(edit router: http.Router<Text>) {
   router.health("/healthz", () => Saving.works())
   router.background(run_trials)
 }

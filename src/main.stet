@@ -6,6 +6,7 @@
 import codec
 import cores
 import keys { Keys }
+import runs
 import settings
 import system
 import server/auth
@@ -18,18 +19,24 @@ import ./marina
 import ./nights
 import ./people
 import ./requests
+import ./routing { Catalog, Routes }
 import ./state { database, Role }
 import ./stays
 import ./vacancies
 
-fn add_routes(edit router: http.Router<Text>) {
-  marina.add_routes(edit router)
-  people.add_routes(edit router)
-  berths.add_routes(edit router)
-  nights.add_routes(edit router)
-  vacancies.add_routes(edit router)
-  stays.add_routes(edit router)
-  health.add_routes(edit router)
+fn add_routes(edit routes: any Routes of Text) {
+  marina.add_routes(edit routes)
+  people.add_routes(edit routes)
+  berths.add_routes(edit routes)
+  nights.add_routes(edit routes)
+  vacancies.add_routes(edit routes)
+  stays.add_routes(edit routes)
+}
+
+fn catalog_routes() -> Catalog {
+  var catalog = Catalog {}
+  runs.scope(() => add_routes(edit catalog))  // Handlers need a scope, though none runs here.
+  catalog
 }
 
 // The harbormaster's token is a setting. Everyone else's was issued by the harbormaster, and only
@@ -71,6 +78,7 @@ fn main() {
   // Check the settings first, since opening the data may upgrade it, and that can't be undone.
   http_config.validate(host)
   with saved_state.Store = database.open(), health.Saving = health.SavingStatus {} {
+    known_fields_only = requests.KnownFieldsOnly { catalog: catalog_routes() }
     cores.each(config.core_count(port), _ => {
       http.serve(
         host,
@@ -78,9 +86,12 @@ fn main() {
         http_config,
         request => sign_in(harbormaster_token, request),
         health.note_and_reply,
-        add_routes,
+        router => {
+          add_routes(edit router)
+          health.add_check(edit router)
+        },
         store: database.upkeep(),
-        order: requests.KnownFieldsOnly {},
+        order: known_fields_only,
       )
     })
   }

@@ -2,13 +2,13 @@
 import json { Json }
 import time
 import server/http { Request, Response, SignedIn, Staff }
-import server/verbs { Verbs }
 import ./calendar { date_of }
+import ./routing { Routes }
 import ./state { database, State }
 
-pub fn add_routes(edit router: http.Router<Text>) {
-  router.read("GET /marina", show)
-  router.write("PUT /marina", configure)
+pub fn add_routes(edit routes: any Routes of Text) {
+  routes.add_read("GET /marina", show)
+  routes.add_write("PUT /marina", configure)
 }
 
 data MarinaView is Json { time_zone: Text, today: time.Date }

@@ -2,15 +2,15 @@
 import json { Json }
 import time
 import server/http { Request, Response, SignedIn }
-import server/verbs { Verbs }
 import ./calendar { date_of, Period }
 import ./paging { Listing, Paging }
+import ./routing { Routes }
 import ./state { BerthName, database, NightStatus, viewer_for }
 
-pub fn add_routes(edit router: http.Router<Text>) {
-  router.write("POST /berths/:name/release", release)
-  router.write("POST /berths/:name/take-back", take_back)
-  router.read("GET /berths/:name/nights", list)
+pub fn add_routes(edit routes: any Routes of Text) {
+  routes.add_write("POST /berths/:name/release", release)
+  routes.add_write("POST /berths/:name/take-back", take_back)
+  routes.add_read("GET /berths/:name/nights", list)
 }
 
 // The night of `from` is included, and that of `until` isn't.

@@ -3,15 +3,15 @@ import codec
 import json { Json }
 import server/auth
 import server/http { Created, Reply, Request, Response, Staff }
-import server/verbs { Verbs }
 import ./paging { Listing, Paging }
+import ./routing { Routes }
 import ./state { database, Name, Person, RegisteredRole }
 
-pub fn add_routes(edit router: http.Router<Text>) {
-  router.write("POST /people", register)
-  router.read("GET /people", list)
-  router.write("POST /people/:id/token", replace_token)
-  router.write("DELETE /people/:id/token", withdraw_token)
+pub fn add_routes(edit routes: any Routes of Text) {
+  routes.add_write("POST /people", register)
+  routes.add_read("GET /people", list)
+  routes.add_write("POST /people/:id/token", replace_token)
+  routes.add_write("DELETE /people/:id/token", withdraw_token)
 }
 
 data PersonView is Json { id: Text, name: Text, role: RegisteredRole, has_token: Bool }

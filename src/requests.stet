@@ -4,36 +4,13 @@ import error
 import json
 import url
 import server/http
+import ./routing { Catalog }
 
 pub const max_body = 65_536
 
-// The fields of each route's `http.Query` records. A route that isn't listed takes none.
-fn query_fields(route: Str) -> List<Text> {
-  match route {
-    "GET /people" | "GET /berths" => ["cursor", "limit"]
-    "GET /berths/:name/nights" => ["from", "cursor", "limit"]
-    "GET /stays" => ["berth", "cursor", "limit"]
-    "GET /movements" => ["date", "cursor", "limit"]
-    "GET /vacancies" | "GET /plan" => ["arrival", "departure", "length_m", "beam_m", "draft_m"]
-    else => []
-  }
-}
-
-// The routes whose handlers read a body.
-const routes_with_body: List<Text> = [
-  "PUT /marina",
-  "POST /people",
-  "POST /berths",
-  "PUT /berths/:name/measurements",
-  "PUT /berths/:name/holder",
-  "POST /berths/:name/release",
-  "POST /berths/:name/take-back",
-  "POST /stays",
-  "PUT /stays/:id/boat",
-]
-
-// Every request but a health check goes through this, after sign-in and before its handler.
-pub data KnownFieldsOnly {}
+// Every request but a health check goes through this, after sign-in. It comes before the route, so
+// a slip in a query is refused without waiting for the body.
+pub data KnownFieldsOnly { catalog: Catalog }
 
 pub KnownFieldsOnly is http.Order<Text> {
   fn answer(self, edit arrived: http.Arrived<Text>, steps: http.OrderSteps<Text>) -> http.Response {
@@ -43,8 +20,9 @@ pub KnownFieldsOnly is http.Order<Text> {
 
     method: Str = if found.method == "HEAD" { "GET" } else { found.method }
     route = "{method} {arrived.pattern(found)}"
-    require_known_query(arrived.request().target(), query_fields(route))
-    if arrived.request().has_body() and not routes_with_body.has(route) {
+    inputs = @catalog.inputs.get(route) else panic("add each route by add_read or add_write")
+    require_known_query(arrived.request().target(), inputs.query_fields)
+    if arrived.request().has_body() and not inputs.has_body {
       arrived.read_body(steps, max_body)
       require_empty(arrived.body())
     }

@@ -4,19 +4,19 @@ import error
 import json { Json }
 import time
 import server/http { Created, Reply, Request, Response, SignedIn, Staff }
-import server/verbs { Verbs }
 import ./calendar { date_of }
 import ./fit { BoatSize, Meters }
 import ./paging { Listing, Paging }
+import ./routing { Routes }
 import ./state { BerthName, Boat, database, join_legs, Leg, Name, Role, Stay, viewer_for }
 
-pub fn add_routes(edit router: http.Router<Text>) {
-  router.write("POST /stays", book)
-  router.read("GET /stays", list)
-  router.read("GET /stays/:id", show)
-  router.write("PUT /stays/:id/boat", correct_boat)
-  router.write("POST /stays/:id/cancel", cancel)
-  router.read("GET /movements", movements)
+pub fn add_routes(edit routes: any Routes of Text) {
+  routes.add_write("POST /stays", book)
+  routes.add_read("GET /stays", list)
+  routes.add_read("GET /stays/:id", show)
+  routes.add_write("PUT /stays/:id/boat", correct_boat)
+  routes.add_write("POST /stays/:id/cancel", cancel)
+  routes.add_read("GET /movements", movements)
 }
 
 data BoatJson is Json { name: Name, length_m: Meters, beam_m: Meters, draft_m: Meters }

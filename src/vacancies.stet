@@ -2,15 +2,15 @@
 import json { Json }
 import time
 import server/http { Request, SignedIn }
-import server/verbs { Verbs }
 import ./calendar { date_of, Period }
 import ./fit { BoatSize, Length, Meters }
+import ./routing { Routes }
 import ./state { database, viewer_for }
 import ./stays { leg_json, LegJson }
 
-pub fn add_routes(edit router: http.Router<Text>) {
-  router.read("GET /vacancies", search)
-  router.read("GET /plan", plan)
+pub fn add_routes(edit routes: any Routes of Text) {
+  routes.add_read("GET /vacancies", search)
+  routes.add_read("GET /plan", plan)
 }
 
 // A query would refuse a plain Length of 11.500 for having three decimals. This goes by the value,

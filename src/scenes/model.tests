@@ -3,7 +3,7 @@
 import server/scenarios { day, kill, move_clock, start }
 import ./helpers {
   chart, column, hand_over, holder_of, Hull, legs_of, march, movements, plan_json, refusal,
-  register, remeasure, set_depth, set_time_zone, User, with_server,
+  register, set_depth, set_time_zone, User, with_server,
 }
 
 // Few values, so that actions often meet. They're counted from today, so that a long run doesn't
