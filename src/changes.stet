@@ -238,13 +238,10 @@ pub fn State.book(edit self, edit tx: Tx, boat: Boat, asked: JoinedLegs) -> (Tex
   }
 
   writer_for(tx).require_role(:visitor)
-  today = @today(tx.now)
-  if @first_refused_leg(boat.size, asked, today) is some(at) {
-    @require_bookable(boat.size, asked[at], today)  // This fails, and says why.
-  }
+  legs = @bookable_legs(boat.size, asked, @today(tx.now))
 
   id = tx.new_id()
-  stay = Stay { visitor: tx.user_id, boat, legs: Legs(copy asked) }
+  stay = Stay { visitor: tx.user_id, boat, legs }
   @stays.insert(id, stay)
   set_nights(edit @nights, stay.legs, stay.arrival(), :booked(id))
   (id, stay)
@@ -261,22 +258,22 @@ spec fn State.can_book_leg(self, boat: BoatSize, leg: Leg, today: Day) -> Bool {
     and @is_vacant(leg.berth, boat, leg.period())
 }
 
-fn State.first_refused_leg(self, boat: BoatSize, legs: [Leg], today: Day) -> Size? {
-  claim (result is none) == @can_book(boat, legs, today)
-  claim if result is some(at) {
-    at < legs.size
-      and not @can_book_leg(boat, legs[at], today)
-      and every before in 0..at { @can_book_leg(boat, legs[before], today) }
+// Returns the legs that were asked for, now that each is known to have a night.
+fn State.bookable_legs(self, boat: BoatSize, asked: JoinedLegs, today: Day) -> Legs {
+  claim succeeds == @can_book(boat, asked, today)
+  claim if succeeds { result == asked }
+
+  // The refusal is that of the first leg which can't be booked. privacy.stet relies on this.
+  claim if fails error.Error(refusal) {
+    any at in 0..asked.size {
+      (every earlier in 0..at { @can_book_leg(boat, asked[earlier], today) })
+        and @require_bookable(boat, asked[at], today) fails error.Error(alone)
+        and identical(refusal, alone)
+    }
   }
 
-  legs.find_where(leg => not @is_bookable(boat, leg, today))
-}
-
-fn State.is_bookable(self, boat: BoatSize, leg: Leg, today: Day) -> Bool {
-  claim result == @can_book_leg(boat, leg, today)
-
-  @require_bookable(boat, leg, today) catch _ { return false }
-  true
+  for leg in asked { @require_bookable(boat, leg, today) }
+  Legs(copy asked)
 }
 
 fn State.require_bookable(self, boat: BoatSize, leg: Leg, today: Day) {
@@ -284,7 +281,7 @@ fn State.require_bookable(self, boat: BoatSize, leg: Leg, today: Day) {
 
   period = leg.require_nights()
   period.require_open(today)
-  @require_fit(boat, leg.berth)
+  require_fit(@berths, boat, leg.berth)
 
   // A night that's booked gets the same answer as one that isn't released, since other people's
   // stays are private.
@@ -293,17 +290,17 @@ fn State.require_bookable(self, boat: BoatSize, leg: Leg, today: Day) {
   }
 }
 
-fn State.require_fit(self, boat: BoatSize, name: BerthName) {
-  claim succeeds == @fits_berth(boat, name)
+fn require_fit(berths: Berths, boat: BoatSize, name: BerthName) {
+  claim succeeds == fits_berth(berths, boat, name)
 
-  berth = error.found(@berths.get(name))
+  berth = error.found(berths.get(name))
   if fit.misfit(boat, berth.space) is some(dimension) {
     fail error.conflict("The boat's {dimension} is too great for this berth.", code: "does_not_fit")
   }
 }
 
-spec fn State.fits_berth(self, boat: BoatSize, name: BerthName) -> Bool {
-  @berths.row(name) is some(berth) and fit.fits(boat, berth.space)
+spec fn fits_berth(berths: Berths, boat: BoatSize, name: BerthName) -> Bool {
+  berths.row(name) is some(berth) and fit.fits(boat, berth.space)
 }
 
 fn Stay.require_changeable(self, today: Day) {
@@ -346,13 +343,7 @@ pub fn State.correct_boat(edit self, tx: Tx, id: Str, boat: Boat) -> Stay {
   var stay = @stay(writer_for(tx), id)  // Those who may see a stay are those who may correct it.
   today = @close_past_if_begun(stay, tx.now)
   stay.require_changeable(today)
-  if @first_misfit_leg(boat.size, stay.legs, today) is some(at) {
-    leg = stay.legs[at]
-
-    // This is a night to come on which the boat wouldn't fit.
-    prove stay.berth_on(max(today, leg.arrival)) == some(leg.berth)
-    @require_fit(boat.size, leg.berth)  // This fails, and says why.
-  }
+  require_fit_to_come(@berths, boat.size, stay.legs, today)
 
   stay.boat = boat
   @stays.put(id, stay)
@@ -361,25 +352,32 @@ pub fn State.correct_boat(edit self, tx: Tx, id: Str, boat: Boat) -> Stay {
 
 spec fn State.fits_nights_to_come(self, boat: BoatSize, stay: Stay, today: Day) -> Bool {
   every night: Day {
-    if today <= night and stay.berth_on(night) is some(name) { @fits_berth(boat, name) }
+    if today <= night and stay.berth_on(night) is some(name) { fits_berth(@berths, boat, name) }
   }
 }
 
-// The first leg that has a night to come in a berth that the boat doesn't fit.
-fn State.first_misfit_leg(self, boat: BoatSize, legs: [Leg], today: Day) -> Size? {
-  claim every at in 0..(result else legs.size) {
-    legs[at].departure <= today or @fits_berth(boat, legs[at].berth)
+// The boat has to fit each leg that has a night to come. This is only given the berths, so that
+// privacy.stet can prove that no other stay affects the refusal without looking into the loop.
+fn require_fit_to_come(berths: Berths, boat: BoatSize, legs: [Leg], today: Day) {
+  claim succeeds == every leg in legs {
+    leg.departure <= today or fits_berth(berths, boat, leg.berth)
   }
 
-  claim if result is some(at) {
-    at < legs.size and today < legs[at].departure and not @fits_berth(boat, legs[at].berth)
+  // The refusal is that of the first such leg which it doesn't fit.
+  claim if fails error.Error(refusal) {
+    any at in 0..legs.size {
+      (every leg in legs[..at] {
+        leg.departure <= today or fits_berth(berths, boat, leg.berth)
+      })
+        and today < legs[at].departure
+        and require_fit(berths, boat, legs[at].berth) fails error.Error(alone)
+        and identical(refusal, alone)
+    }
   }
 
-  legs.find_where(leg => {
-    if leg.departure <= today { return false }
-    @require_fit(boat, leg.berth) catch _ { return true }
-    false
-  })
+  for leg in legs {
+    if today < leg.departure { require_fit(berths, boat, leg.berth) }
+  }
 }
 
 // Frees the stay's nights from tonight on, so it also serves a visitor who leaves early.

@@ -12,7 +12,7 @@ fn Leg.period(self) -> Period {
   Period { from: @arrival, until: @departure }
 }
 
-pub fn Leg.require_nights(self) -> Period {
+fn Leg.require_nights(self) -> Period {
   claim succeeds == (@arrival < @departure)
   claim if succeeds { result == @period() }
 
@@ -32,11 +32,17 @@ pub type JoinedLegs = List<Leg> where are_joined(it)
 
 pub type Legs = JoinedLegs where it.all(leg => leg.arrival < leg.departure)
 
-pub fn join_legs(take legs: List<Leg>) -> JoinedLegs {
-  JoinedLegs.of(legs) else fail error.bad_request(
+// Makes the refusals that come before `wrong_role`: the legs have to join, and the first has to
+// have a night, like the dates of any request. A later leg's dates wait for their turn in
+// `State.book`, since the refusal of an earlier leg comes first.
+pub fn read_legs(take asked: List<Leg>) -> JoinedLegs {
+  legs = JoinedLegs.of(asked) else fail error.bad_request(
     "Give 1 to 8 legs. Each must begin when the one before ends, in a different berth.",
     code: "bad_legs",
   )
+
+  _ = legs[0].require_nights()
+  legs
 }
 
 // The berth that the legs have on this night, if any.

@@ -86,14 +86,25 @@ pub fn others_stays_change_no_answer(
       agree(edit one, edit other, state => state.take_back(tx, name, period))
     // Two bookings get different ids, and `book` has its own claim about the rest of its answer.
     :book(boat, legs) => {
-      // Which leg is refused goes by the free nights, and not by who has the others.
-      spec today = one.today(tx.now)
+      // A proof can't compare two runs of a loop, so these steps compare them leg by leg. Which leg
+      // is refused, and why, goes by the free nights, and not by who has the others.
+      today = one.today(tx.now)
       prove every leg in legs {
         one.can_book_leg(boat.size, leg, today) == other.can_book_leg(boat.size, leg, today)
       }
 
-      prove one.first_refused_leg(boat.size, legs, today)
-        == other.first_refused_leg(boat.size, legs, today)
+      prove every leg in legs {
+        if one.require_bookable(boat.size, leg, today) fails error.Error(in_one) {
+          other.require_bookable(boat.size, leg, today) fails error.Error(in_other)
+            and identical(in_one, in_other)
+        }
+      }
+
+      prove if one.bookable_legs(boat.size, legs, today) fails error.Error(in_one)
+          and other.bookable_legs(boat.size, legs, today) fails error.Error(in_other) {
+        identical(in_one, in_other)
+      }
+
       agree(edit one, edit other, state => { _ = state.book(edit tx, boat, legs) })
     }
     :correct_boat(asked, boat) =>

@@ -52,6 +52,8 @@ BerthIndexes is store.Indexes<BerthName, Berth> {
   fn add_keys(edit self, _name: BerthName, berth: Berth) { @holder.add(berth.holder) }
 }
 
+type Berths = store.Table<BerthName, Berth, store.InMemory, BerthIndexes>
+
 // A night that a holder has released. One that they haven't has no row. A booked night names its
 // stay, and has room for only one.
 pub type Night = free | booked(Text)
@@ -173,7 +175,7 @@ pub type State {
   pub readonly time_zone: Text = "UTC",
   closed_before: Day = calendar.first_day,  // The nights before this day are past for good.
   people: store.Table<Text, Person, store.InMemory, PersonIndexes> = store.Table(),
-  berths: store.Table<BerthName, Berth, store.InMemory, BerthIndexes> = store.Table(),
+  berths: Berths = store.Table(),
   nights: Nights = store.Table(),
   stays: store.Table<Text, Stay, store.InMemory, StayIndexes> = store.Table(),
 }

@@ -8,7 +8,7 @@ import ./calendar { date_of }
 import ./fit { BoatSize, Meters }
 import ./paging { Listing, Paging }
 import ./routing { Routes }
-import ./state { BerthName, Boat, database, join_legs, Leg, Name, Role, Stay, viewer_for }
+import ./state { BerthName, Boat, database, Leg, Name, read_legs, Role, Stay, viewer_for }
 
 pub fn add_routes(edit routes: any Routes of Text) {
   routes.add_write("POST /stays", book)
@@ -109,8 +109,7 @@ fn leg_of(sent: LegJson) -> Leg {
 }
 
 fn book(caller: SignedIn<Text>, request: Request, booking: Booking) -> Response {
-  legs = join_legs(booking.asked_legs().map(leg_of))
-  _ = legs[0].require_nights()  // As in every route, `no_nights` comes before `wrong_role`.
+  legs = read_legs(booking.asked_legs().map(leg_of))
   boat = boat_of(booking.boat)
   database.write(request, caller, (state, tx) => {
     (id, stay) = state.book(edit tx, boat, legs)
