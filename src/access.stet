@@ -2,19 +2,19 @@
 // the caller themselves.
 part of state
 
-// Only this module can make one, so a route can't ask as someone else.
-pub check Viewer { id: Text, rank: Int }
+// Only this module can make one, so a route can't ask as someone else. `role` is a Role's number.
+pub check Viewer { id: Text, role: Int }
 
 pub fn viewer_for(caller: http.SignedIn<Text>) -> Viewer {
-  claim result.id == caller.id and result.rank == caller.role
+  claim result.id == caller.id and result.role == caller.role
 
-  Viewer { id: caller.id, rank: caller.role }
+  Viewer { id: caller.id, role: caller.role }
 }
 
 // Who a change is for. This comes from `tx` and not from the route, since the rules go by `tx`.
-fn writer_for(tx: Tx) -> Viewer { Viewer { id: tx.user_id, rank: tx.role } }
+fn writer_for(tx: Tx) -> Viewer { Viewer { id: tx.user_id, role: tx.role } }
 
-fn Viewer.has_role(self, role: Role) -> Bool { @rank == role.rank }
+fn Viewer.has_role(self, role: Role) -> Bool { @role == role.number }
 
 fn Viewer.require_role(self, role: Role) {
   if not @has_role(role) {
@@ -48,7 +48,7 @@ fn Viewer.may_see_berth(self, berth: Berth) -> Bool {
 pub fn State.berth(self, viewer: Viewer, name: BerthName) -> Berth {
   claim succeeds
     == (@berths.row(name) is some(found)
-      and (found.holder == viewer.id or viewer.rank == Role.harbormaster.rank))
+      and (found.holder == viewer.id or viewer.role == Role.harbormaster.number))
   claim if succeeds { @berths.row(name) == some(result) }
 
   berth = error.found(@berths.get(name))
@@ -57,7 +57,7 @@ pub fn State.berth(self, viewer: Viewer, name: BerthName) -> Berth {
 }
 
 pub fn State.berths_page(self, viewer: Viewer, paging: Paging) -> store.Page<(BerthName, Berth)> {
-  claim if viewer.rank != Role.harbormaster.rank {
+  claim if viewer.role != Role.harbormaster.number {
     every item in result.items { item.1.holder == viewer.id }
   }
 
@@ -94,7 +94,7 @@ pub fn State.nights_page(
 ) -> store.Page<(Day, NightStatus)> {
   // A berth's nights show when its holder is away from home.
   claim if succeeds {
-    @is_held_by(name, viewer.id) or viewer.rank == Role.harbormaster.rank
+    @is_held_by(name, viewer.id) or viewer.role == Role.harbormaster.number
   }
 
   _ = @berth(viewer, name)
@@ -115,7 +115,7 @@ pub fn State.vacancies(
   now: Moment,
 ) -> List<(BerthName, Berth)> {
   claim succeeds
-    == ((viewer.rank == Role.visitor.rank or viewer.rank == Role.harbormaster.rank)
+    == ((viewer.role == Role.visitor.number or viewer.role == Role.harbormaster.number)
       and period.is_open(@today(now)))
   claim if succeeds {
     every item in result {
@@ -148,8 +148,12 @@ fn State.require_may_search(self, viewer: Viewer, period: Period, now: Moment) {
   period.require_open(@today(now))
 }
 
+// Berths are offered smallest first, which leaves the large ones for boats that need them. A
+// berth's rank is its place in this order.
 fn ranked(berths: [(BerthName, Berth)]) -> List<(BerthName, Berth)> {
-  berths.sorted_by(((name, berth)) => (berth.space.rank(), name[..]))
+  berths.sorted_by(((name, berth)) => {
+    (berth.space.length, berth.space.width, berth.space.depth, name[..])
+  })
 }
 
 // The ranking that README.md promises. No berth comes before itself, so none is offered twice.
@@ -164,7 +168,7 @@ spec fn is_offered_before(one: (BerthName, Berth), other: (BerthName, Berth)) ->
 // The best legs that the boat could book for the period, and the nights that have no berth for it.
 pub fn State.plan(self, viewer: Viewer, boat: BoatSize, period: Period, now: Moment) -> Plan {
   claim succeeds
-    == ((viewer.rank == Role.visitor.rank or viewer.rank == Role.harbormaster.rank)
+    == ((viewer.role == Role.visitor.number or viewer.role == Role.harbormaster.number)
       and period.is_open(@today(now)))
 
   // A plan can be booked as it's offered, and is for the whole period.
@@ -222,7 +226,7 @@ fn Viewer.may_see_stay(self, stay: Stay) -> Bool { @has_role(:harbormaster) or s
 // Someone else's stay gets 404, as if it didn't exist.
 pub fn State.stay(self, viewer: Viewer, id: Str) -> Stay {
   claim if succeeds {
-    result.visitor == viewer.id or viewer.rank == Role.harbormaster.rank
+    result.visitor == viewer.id or viewer.role == Role.harbormaster.number
   }
 
   stay = error.found(@stays.get(id))
@@ -237,7 +241,7 @@ pub fn State.stays_page(
   berth: BerthName?,
   paging: Paging,
 ) -> store.Page<(Text, Stay)> {
-  claim if succeeds and viewer.rank != Role.harbormaster.rank {
+  claim if succeeds and viewer.role != Role.harbormaster.number {
     every item in result.items { item.1.visitor == viewer.id }
   }
 

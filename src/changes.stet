@@ -59,7 +59,7 @@ pub fn State.add_berth(edit self, tx: Tx, name: BerthName, take berth: Berth) {
 
 pub fn State.remeasure(edit self, tx: Tx, name: BerthName, space: Space) -> Berth {
   claim succeeds
-    == (tx.role == Role.harbormaster.rank
+    == (tx.role == Role.harbormaster.number
       and (old self).berths.row(name) is not none
       and (old self).confirmed_boats_fit(name, space, (old self).today(tx.now)))
   claim if succeeds {
@@ -86,7 +86,7 @@ pub fn State.remeasure(edit self, tx: Tx, name: BerthName, space: Space) -> Bert
 // change hands while one is booked.
 pub fn State.hand_over(edit self, tx: Tx, name: BerthName, holder: Str) -> Berth {
   claim succeeds
-    == (tx.role == Role.harbormaster.rank
+    == (tx.role == Role.harbormaster.number
       and (old self).berths.row(name) is some(was)
       and (old self).people.row(holder)?.role == :holder
       and (was.holder == holder or (old self).is_unbooked_from(name, (old self).today(tx.now))))
@@ -227,7 +227,7 @@ spec fn is_set(
 pub fn State.book(edit self, edit tx: Tx, boat: Boat, asked: JoinedLegs) -> (Text, Stay) {
   // The rules would all hold if every booking were refused, so this says exactly when one is.
   claim succeeds
-    == (tx.role == Role.visitor.rank
+    == (tx.role == Role.visitor.number
       and (old self).can_book(boat.size, asked, (old self).today(tx.now)))
   claim if succeeds {
     result.1.visitor == tx.user_id
@@ -322,7 +322,7 @@ spec fn closes_only_if_begun(before: State, after: State, stay: Stay, now: Momen
 pub fn State.correct_boat(edit self, tx: Tx, id: Str, boat: Boat) -> Stay {
   claim succeeds
     == ((old self).stays.row(id) is some(was)
-      and (was.visitor == tx.user_id or tx.role == Role.harbormaster.rank)
+      and (was.visitor == tx.user_id or tx.role == Role.harbormaster.number)
       and was.cancellation is none
       and (old self).today(tx.now) < was.departure()
       and (old self).fits_nights_to_come(boat.size, was, (old self).today(tx.now)))
@@ -384,7 +384,7 @@ fn require_fit_to_come(berths: Berths, boat: BoatSize, legs: [Leg], today: Day) 
 pub fn State.cancel(edit self, tx: Tx, id: Str) -> Stay {
   claim succeeds
     == ((old self).stays.row(id) is some(was)
-      and (was.visitor == tx.user_id or tx.role == Role.harbormaster.rank)
+      and (was.visitor == tx.user_id or tx.role == Role.harbormaster.number)
       and was.cancellation is none
       and (old self).today(tx.now) < was.departure())
   claim if succeeds {

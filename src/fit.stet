@@ -1,4 +1,4 @@
-// Whether a boat fits a berth, and which of several berths suits it best.
+// Whether a boat fits a berth.
 
 // A number of meters, exact to the centimeter.
 pub type Length = Decimal(2)
@@ -38,6 +38,3 @@ pub spec fn fits(boat: BoatSize, space: Space) -> Bool {
     and space.width.units - boat.beam.units >= 40
     and space.depth.units - boat.draft.units >= 30
 }
-
-// Berths are offered smallest first, which leaves the large ones for boats that need them.
-pub fn Space.rank(self) -> (Length, Length, Length) { (@length, @width, @depth) }

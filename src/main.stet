@@ -46,11 +46,11 @@ fn sign_in(harbormaster_token: keys.Key, request: http.SignInRequest) -> auth.Si
     return auth.key_unavailable(e)
   }
 
-  if proof is not none { return auth.by_proof(proof, Role.harbormaster.rank) }
+  if proof is not none { return auth.by_proof(proof, Role.harbormaster.number) }
 
   auth.by_hash(request.bearer(), hash => {
     (id, role) = database.state().token_owner(codec.hex(hash)) else return :unknown
-    :found(id, role.rank)
+    :found(id, role.number)
   })
 }
 
@@ -71,7 +71,7 @@ fn main() {
   harbormaster_token = read_harbormaster_token()
   http_config = http.Config {
     max_body: requests.max_body,
-    staff_role: Role.harbormaster.rank,
+    staff_role: Role.harbormaster.number,
     logged_params: ["id", "name"],
   }
 

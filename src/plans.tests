@@ -37,7 +37,7 @@ fn planned(nights: [Int]) -> Plan {
   }
 
   boat = BoatSize { length: 10, beam: 3.4, draft: 1.8 }
-  viewer = Viewer { id: "vic", rank: Role.visitor.rank }
+  viewer = Viewer { id: "vic", role: Role.visitor.number }
   state.plan(viewer, boat, Period { from: 0, until: Day(nights.size) }, Moment.epoch())
 }
 

@@ -48,7 +48,7 @@ pub fn others_stays_change_no_answer(
 ) -> ProofOnly<Bool> fails nothing {
   claim result
 
-  if tx.role == Role.harbormaster.rank { return proof_only(true) }
+  if tx.role == Role.harbormaster.number { return proof_only(true) }
 
   var other = copy one
   match secret {

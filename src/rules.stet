@@ -62,7 +62,7 @@ pub State is saved_state.Stored {
 
 // ## What only the harbormaster does
 
-fn is_by_harbormaster(tx: Tx) -> Bool { tx.role == Role.harbormaster.rank }
+fn is_by_harbormaster(tx: Tx) -> Bool { tx.role == Role.harbormaster.number }
 
 fn harbormaster_sets_time_zone(before: State, after: State, edit tx: Tx) {
   holds = is_by_harbormaster(tx) or after.time_zone == before.time_zone
@@ -195,7 +195,7 @@ fn visitor_books_for_themselves(before: State, after: State, edit tx: Tx) {
   holds = after.stays.all_new_values(
     before.stays,
     stay => stay.visitor,
-    id => { id == tx.user_id and tx.role == Role.visitor.rank },
+    id => { id == tx.user_id and tx.role == Role.visitor.number },
   )
 
   kept = tx.keeps_rule("a visitor books only for themselves", holds)

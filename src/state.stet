@@ -12,9 +12,9 @@ import ./calendar { Day, Period }
 import ./fit { BoatSize, Space }
 import ./paging { Paging }
 
-// `rank` is the number that the server library knows a role by. It gives 0 to a change that has no
-// caller, so no role has that.
-pub table Role | rank: Int {
+// `number` is what the server library knows a role by. It gives 0 to a change that has no caller,
+// so no role has that.
+pub table Role | number: Int {
   visitor      | 1
   holder       | 2
   harbormaster | 3

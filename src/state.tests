@@ -37,7 +37,7 @@ fn broken_rule(
   today: Day = 0,
   before: State = marina(),
 ) -> Text {
-  var after = copy before, tx = saved_state.fake_tx(user, Moment.epoch() + 24h * today, role.rank)
+  var after = copy before, tx = saved_state.fake_tx(user, Moment.epoch() + 24h * today, role.number)
   make_edit(edit after)
   saved_state.run_rules(before, after, edit tx)
   tx.broken_rule?.text() else ""
@@ -242,7 +242,7 @@ test "a corrected boat fits every leg that has a night to come" {
 }
 
 test "a visitor has at most 10,000 stays" {
-  var state = marina(), tx = saved_state.fake_tx("vic", Moment.epoch(), Role.visitor.rank)
+  var state = marina(), tx = saved_state.fake_tx("vic", Moment.epoch(), Role.visitor.number)
   for at in 2..10_000 {
     canceled = Stay {
       visitor: "vic",
