@@ -1,5 +1,5 @@
-// Who is asking, and what they may see. Routes get every row from these functions, and don't test
-// the caller themselves.
+// Who is asking, and what they may see. Routes get every row from these functions or from
+// search.stet, and don't test the caller themselves.
 part of state
 
 // Only this module can make one, so a route can't ask as someone else. `role` is a Role's number.
@@ -106,117 +106,10 @@ pub fn State.nights_page(
   )
 }
 
-// The berths that the boat could book for the whole period, with the most suitable first.
-pub fn State.vacancies(
-  self,
-  viewer: Viewer,
-  boat: BoatSize,
-  period: Period,
-  now: Moment,
-) -> List<(BerthName, Berth)> {
-  claim succeeds
-    == ((viewer.role == Role.visitor.number or viewer.role == Role.harbormaster.number)
-      and period.is_open(@today(now)))
-  claim if succeeds {
-    every item in result {
-      @is_vacant(item.0, boat, period) and @berths.row(item.0) == some(item.1)
-    }
-  }
+// ## Searches and plans
 
-  claim if succeeds {
-    every name: BerthName {
-      if @is_vacant(name, boat, period) {
-        any item in result { item.0 == name }
-      }
-    }
-  }
-
-  claim if succeeds {
-    every at in 1..result.size { is_offered_before(result[at - 1], result[at]) }
-  }
-
-  @require_may_search(viewer, period, now)
-  vacant = @berths.all().to_list().filter(((name, berth)) => {
-    fit.misfit(boat, berth.space) is none and @is_free(name, period)
-  })
-
-  ranked(vacant)
-}
-
-fn State.require_may_search(self, viewer: Viewer, period: Period, now: Moment) {
-  if not viewer.has_role(:harbormaster) { viewer.require_role(:visitor) }
-  period.require_open(@today(now))
-}
-
-// Berths are offered smallest first, which leaves the large ones for boats that need them. A
-// berth's rank is its place in this order.
-fn ranked(berths: [(BerthName, Berth)]) -> List<(BerthName, Berth)> {
-  berths.sorted_by(((name, berth)) => {
-    (berth.space.length, berth.space.width, berth.space.depth, name[..])
-  })
-}
-
-// The ranking that README.md promises. No berth comes before itself, so none is offered twice.
-spec fn is_offered_before(one: (BerthName, Berth), other: (BerthName, Berth)) -> Bool {
-  (a, b) = (one.1.space, other.1.space)
-  if a.length != b.length { return a.length < b.length }
-  if a.width != b.width { return a.width < b.width }
-  if a.depth != b.depth { return a.depth < b.depth }
-  one.0 < other.0
-}
-
-// The best legs that the boat could book for the period, and the nights that have no berth for it.
-pub fn State.plan(self, viewer: Viewer, boat: BoatSize, period: Period, now: Moment) -> Plan {
-  claim succeeds
-    == ((viewer.role == Role.visitor.number or viewer.role == Role.harbormaster.number)
-      and period.is_open(@today(now)))
-
-  // A plan can be booked as it's offered, and is for the whole period.
-  claim if succeeds and result.legs.size > 0 {
-    are_joined(result.legs)
-      and spans(result.legs, period)
-      and @can_book(boat, result.legs, @today(now))
-  }
-
-  // There's a plan whenever any legs could be booked, and none of those would be fewer.
-  claim if succeeds {
-    every legs: JoinedLegs {
-      if spans(legs, period) and @can_book(boat, legs, @today(now)) {
-        1 <= result.legs.size <= legs.size
-      }
-    }
-  }
-
-  claim if succeeds {
-    every day: Day {
-      result.nights_without_berth.has(day)
-        == (period.from <= day < period.until
-          and every name: BerthName { not @has_room(name, boat, day) })
-    }
-  }
-
-  @require_may_search(viewer, period, now)
-  choices = @choices_for(boat, period)
-  legs = best_legs(choices, period)
-  prove if legs.size > 0 { @can_book(boat, legs, @today(now)) } by {
-    ways_can_be_booked(self, choices, boat, legs, period, @today(now))
-  }
-
-  prove every rival: Legs {
-    if spans(rival, period) and @can_book(boat, rival, @today(now)) {
-      is_way(choices, rival, period.from, period.until)
-    }
-  } by {
-    if spans(rival, period) and @can_book(boat, rival, @today(now)) {
-      bookable_legs_are_a_way(self, choices, boat, rival, period, @today(now))
-    }
-  }
-
-  Plan { legs, nights_without_berth: nights_without_berth(choices, period) }
-}
-
-spec fn spans(legs: [Leg], period: Period) -> Bool {
-  legs.size > 0 and legs[0].arrival == period.from and legs[legs.size - 1].departure == period.until
+fn Viewer.require_may_search(self) {
+  if not @has_role(:harbormaster) { @require_role(:visitor) }
 }
 
 // ## Stays

@@ -1,4 +1,5 @@
-// The terms that the claims in plans.stet use, and the lemmas that prove them. None of this runs.
+// The terms that the planner's claims in search.stet use, and the lemmas that prove them. None of
+// this runs.
 part of state
 
 spec fn State.are_choices_for(self, choices: [Choice], boat: BoatSize, period: Period) -> Bool {
@@ -14,6 +15,33 @@ spec fn State.has_room(self, name: BerthName, boat: BoatSize, night: Day) -> Boo
   @berths.row(name) is some(berth)
     and fit.fits(boat, berth.space)
     and @nights.row((name, night)) == some(:free)
+}
+
+// The planner's claims are about ways through its choices, and `State.plan`'s are about bookings.
+// The way that was found can be booked, and any rival that can be booked is a way.
+proof fn ways_are_the_bookable_legs(
+  state: State,
+  choices: [Choice],
+  boat: BoatSize,
+  found: [Leg],
+  period: Period,
+  today: Day,
+) {
+  require state.are_choices_for(choices, boat, period), period.is_open(today)
+  require found.size == 0 or is_way(choices, found, period.from, period.until)
+  claim if found.size > 0 { state.can_book(boat, found, today) } by {
+    ways_can_be_booked(state, choices, boat, found, period, today)
+  }
+
+  claim every rival: Legs {
+    if spans(rival, period) and state.can_book(boat, rival, today) {
+      is_way(choices, rival, period.from, period.until)
+    }
+  } by {
+    if spans(rival, period) and state.can_book(boat, rival, today) {
+      bookable_legs_are_a_way(state, choices, boat, rival, period, today)
+    }
+  }
 }
 
 proof fn ways_can_be_booked(

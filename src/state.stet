@@ -1,8 +1,11 @@
-// The stored data. Its tables are private to this module, which has more parts: access.stet says
-// who may see what, changes.stet has each change that can be made, legs.stet says where a boat is
-// on each night, plans.stet and plan_proofs.stet find the best legs, rules.stet has what every
-// change must keep true, and privacy.stet proves that stays are private.
-part access, changes, legs, plan_proofs, plans, privacy, rules
+// The stored data. Its tables are private to this module, which has more parts:
+// - access.stet says who may see what.
+// - changes.stet has each change that can be made.
+// - legs.stet says where a boat is on each night.
+// - search.stet finds vacancies and plans, and plan_proofs.stet has the planner's lemmas.
+// - rules.stet has what every change must keep true.
+// - privacy.stet proves that stays are private.
+part access, changes, legs, plan_proofs, privacy, rules, search
 
 import error
 import server/http

@@ -1,8 +1,113 @@
-// Finds the best legs for a stay. It works back from the last night, and keeps for each berth the
-// best way to spend the rest of the stay that starts there.
+// Finds the berths that a boat could book, and the best legs for a stay in several. The terms and
+// the lemmas that prove the planner are in plan_proofs.stet.
 part of state
 
+// ## Vacancies
+
+// The berths that the boat could book for the whole period, with the most suitable first.
+pub fn State.vacancies(
+  self,
+  viewer: Viewer,
+  boat: BoatSize,
+  period: Period,
+  now: Moment,
+) -> List<(BerthName, Berth)> {
+  claim succeeds
+    == ((viewer.role == Role.visitor.number or viewer.role == Role.harbormaster.number)
+      and period.is_open(@today(now)))
+  claim if succeeds {
+    every item in result {
+      @is_vacant(item.0, boat, period) and @berths.row(item.0) == some(item.1)
+    }
+  }
+
+  claim if succeeds {
+    every name: BerthName {
+      if @is_vacant(name, boat, period) {
+        any item in result { item.0 == name }
+      }
+    }
+  }
+
+  claim if succeeds {
+    every at in 1..result.size { is_offered_before(result[at - 1], result[at]) }
+  }
+
+  viewer.require_may_search()
+  period.require_open(@today(now))
+  vacant = @berths.all().to_list().filter(((name, berth)) => {
+    fit.misfit(boat, berth.space) is none and @is_free(name, period)
+  })
+
+  ranked(vacant)
+}
+
+// Berths are offered smallest first, which leaves the large ones for boats that need them. A
+// berth's rank is its place in this order.
+fn ranked(berths: [(BerthName, Berth)]) -> List<(BerthName, Berth)> {
+  berths.sorted_by(((name, berth)) => {
+    (berth.space.length, berth.space.width, berth.space.depth, name[..])
+  })
+}
+
+// The ranking that README.md promises. No berth comes before itself, so none is offered twice.
+spec fn is_offered_before(one: (BerthName, Berth), other: (BerthName, Berth)) -> Bool {
+  (a, b) = (one.1.space, other.1.space)
+  if a.length != b.length { return a.length < b.length }
+  if a.width != b.width { return a.width < b.width }
+  if a.depth != b.depth { return a.depth < b.depth }
+  one.0 < other.0
+}
+
+// ## Plans
+
 pub data Plan { legs: List<Leg>, nights_without_berth: List<Day> }
+
+// The best legs that the boat could book for the period, and the nights that have no berth for it.
+pub fn State.plan(self, viewer: Viewer, boat: BoatSize, period: Period, now: Moment) -> Plan {
+  claim succeeds
+    == ((viewer.role == Role.visitor.number or viewer.role == Role.harbormaster.number)
+      and period.is_open(@today(now)))
+
+  // A plan can be booked as it's offered, and is for the whole period.
+  claim if succeeds and result.legs.size > 0 {
+    are_joined(result.legs)
+      and spans(result.legs, period)
+      and @can_book(boat, result.legs, @today(now))
+  }
+
+  // There's a plan whenever any legs could be booked, and none of those would be fewer.
+  claim if succeeds {
+    every legs: JoinedLegs {
+      if spans(legs, period) and @can_book(boat, legs, @today(now)) {
+        1 <= result.legs.size <= legs.size
+      }
+    }
+  }
+
+  claim if succeeds {
+    every day: Day {
+      result.nights_without_berth.has(day)
+        == (period.from <= day < period.until
+          and every name: BerthName { not @has_room(name, boat, day) })
+    }
+  }
+
+  viewer.require_may_search()
+  period.require_open(@today(now))
+  choices = @choices_for(boat, period)
+  legs = best_legs(choices, period)
+  proof ways_are_the_bookable_legs(self, choices, boat, legs, period, @today(now))
+  Plan { legs, nights_without_berth: nights_without_berth(choices, period) }
+}
+
+spec fn spans(legs: [Leg], period: Period) -> Bool {
+  legs.size > 0 and legs[0].arrival == period.from and legs[legs.size - 1].departure == period.until
+}
+
+// ## The planner
+// It works back from the last night, and keeps for each berth the best way to spend the rest of the
+// stay that starts there.
 
 // A berth that the boat fits, and whether it's free on each night of the stay from `first` on.
 data Choice { name: BerthName, length: fit.Meters, first: Day, free: List<Bool> }
@@ -34,7 +139,8 @@ fn State.choices_for(self, boat: BoatSize, period: Period) -> List<Choice> {
 }
 
 // A way to spend the nights from some day to the end of the stay. `length` is the sum over those
-// nights of the berth's length in centimeters, and `rank` is where a search puts its first berth.
+// nights of the berth's length in centimeters, and `rank` is that of its first berth among the
+// choices.
 data Way { legs: List<Leg> = [], length: Int = 0, rank: Size = 0 }
 
 fn Way.starts_in(self, name: BerthName) -> Bool { @legs.size > 0 and @legs[0].berth == name }
