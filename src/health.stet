@@ -12,47 +12,67 @@ import ./state { database }
 // Often enough for the check to be right within a second, though its answer is reused for 250 ms.
 const time_between_trials = 400ms
 
-const write_failed = tasks.Notify.new()
+const condition_changed = tasks.Notify.new()
 
-// `is_in_doubt` is true if a write has got 503 since the last trial began.
-pub data SavingStatus { is_working: Bool = true, is_in_doubt: Bool = false }
-
-pub locked port Saving = SavingStatus { works, doubt, start_trial, end_trial }
-
-pub fn SavingStatus.works(self) -> Bool { @is_working }
-
-// A write that may have been saved got as far as the disk, so that isn't left to a trial, which a
-// failing disk may take long to finish.
-pub fn SavingStatus.doubt(edit self, may_be_saved: Bool) {
-  if may_be_saved { @is_working = false }
-  @is_in_doubt = true
-  write_failed.wake_all()
+// The check passes while saving is `working` or only `in_doubt`. It's `retrying` while a trial
+// tests whether it's still `broken`.
+table Condition | is_healthy: Bool | needs_trial: Bool {
+  working       | true             | false
+  in_doubt      | true             | true
+  broken        | false            | true
+  retrying      | false            | true
 }
 
-// Returns false if there's no need for one.
-pub fn SavingStatus.start_trial(edit self) -> Bool {
-  replace(edit @is_in_doubt, false) or not @is_working
+// A write that got 503 is `write_refused` if it had no effect, which may only mean that the server
+// is busy. Otherwise it got as far as the disk, and is `write_broke`.
+pub type Event = write_refused | write_broke | trial_began | trial_passed | trial_failed
+
+// A write that broke doesn't wait for a trial, which a failing disk may take long to finish. A
+// trial only speaks for the writes from before it began, so any that fails meanwhile calls for
+// another.
+table next_condition(condition: Condition, event: Event) -> Condition {
+  _                     | :write_broke or :trial_failed => :broken
+  :working or :in_doubt | :write_refused                => :in_doubt
+  :broken or :retrying  | :write_refused                => :broken
+  :working or :in_doubt | :trial_began                  => :working
+  :broken or :retrying  | :trial_began                  => :retrying
+  :working or :retrying | :trial_passed                 => :working
+  :in_doubt or :broken  | :trial_passed                 => :in_doubt
 }
 
-pub fn SavingStatus.end_trial(edit self, was_saved: Bool) { @is_working = was_saved }
+pub type SavingStatus { condition: Condition = :working }
+
+pub locked port Saving = SavingStatus { is_healthy, needs_trial, note }
+
+pub fn SavingStatus.new() -> SavingStatus { SavingStatus {} }
+
+pub fn SavingStatus.is_healthy(self) -> Bool { @condition.is_healthy }
+
+pub fn SavingStatus.needs_trial(self) -> Bool { @condition.needs_trial }
+
+pub fn SavingStatus.note(edit self, event: Event) {
+  @condition = next_condition(@condition, event)
+  condition_changed.wake_all()
+}
 
 pub fn add_check(edit router: http.Router<Text>) {
-  router.health("/healthz", () => Saving.works())
+  router.health("/healthz", () => Saving.is_healthy())
   router.background(run_trials)
 }
 
 // Makes the reply to every request that fails, so no route's failure to save is missed.
 pub fn note_and_reply(request: http.Request, failure: error.Error) -> http.Response {
   if failure.status == 503 and request.method is "POST" | "PUT" | "DELETE" {
-    Saving.doubt(not failure.had_no_effect())
+    Saving.note(if failure.had_no_effect() { :write_refused } else { :write_broke })
   }
 
   http.coded_errors(request, failure)
 }
 
 fn run_trials() {
-  while write_failed.wait_until(forever, () => Saving.start_trial()) {
-    Saving.end_trial(can_save())
+  while condition_changed.wait_until(forever, () => Saving.needs_trial()) {
+    Saving.note(:trial_began)
+    Saving.note(if can_save() { :trial_passed } else { :trial_failed })
     if tasks.sleep(time_between_trials) is not :woke { return }
   }
 }

@@ -77,7 +77,7 @@ fn main() {
 
   // Check the settings first, since opening the data may upgrade it, and that can't be undone.
   http_config.validate(host)
-  with saved_state.Store = database.open(), health.Saving = health.SavingStatus {} {
+  with saved_state.Store = database.open(), health.Saving = health.SavingStatus() {
     known_fields_only = requests.KnownFieldsOnly { catalog: catalog_routes() }
     cores.each(config.core_count(port), _ => {
       http.serve(
