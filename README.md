@@ -1,95 +1,107 @@
 # Absent Berth Sublet Desk
 
-An HTTP service where a marina's berth holders release the nights that they're away, and visiting
-skippers book a berth that fits their boat, or several to move between.
+A marina's berth sits empty while its holder is away cruising. This HTTP service lets the holder
+release those nights, and lets a visiting skipper book them for a boat that fits.
 
-## Running it
+Three kinds of people use it, and each signs in with a token:
+- **The harbormaster** registers people and berths, keeps the measurements, and sees everything.
+- **A holder** releases the nights of their own berths, and can take back those that aren't booked.
+- **A visitor** finds a berth, books a stay, and sees only their own stays.
 
-    stet build
+## Trying it
+Build the desk with `stet build`. Then paste these commands into one Bash shell, starting with no
+data/ folder. The lines that begin with `#` are the replies, each with its status at the end. They
+show `…` for an id or a token, and your own dates will be in next year's July.
+
+Start the desk with a new token for the harbormaster, and wait until it's ready. `call` sends a
+request with someone's token, and `field` picks a value out of a reply.
+
     export HARBORMASTER_TOKEN=$(od -An -N24 -tx1 /dev/urandom | tr -dc 0-9a-f)
-    tmp/main & desk=$!
+    tmp/main > desk.log 2>&1 & desk=$!
+    url=http://127.0.0.1:${PORT:-8080}
+    curl -fs --retry 30 --retry-delay 1 --retry-all-errors -o /dev/null $url/healthz
 
-`HARBORMASTER_TOKEN` is what the harbormaster signs in with, and needs at least 16 characters. The
-server listens on `HOST` and `PORT` (127.0.0.1 and 8080), and keeps its data in the folder `DATA`
-(data/).
-
-**Keep the machine's clock right, and check `GET /marina` before you open the desk.** If the clock
-is a year ahead, one remeasuring or one handover makes that date final. So does canceling or
-correcting a stay that seems to be under way. Nobody can then book, cancel or take back a night of
-the coming year, even once the clock is right. That year's stays look as if they're over, so their
-berths can be made too small or handed over. The only way back is to restore a backup, which loses
-what was saved since.
-
-Take a backup before you first run this release on older data. Each saved stay becomes a stay of one
-leg, and a release from before legs won't open the data after that.
-
-In the same shell, the harbormaster registers a holder, their berth and a visitor. The holder goes
-cruising, and the visitor finds the berth and books it. Use dates in the next three years.
-
-    call() { curl -sS "127.0.0.1:8080$2" -H "Authorization: Bearer $1" ${3:+--json "$3"}; echo; }
+    call() { curl -sS -w ' %{http_code}\n' "$url$2" -H "Authorization: Bearer $1" ${3:+--json "$3"}; }
     field() { sed "s/.*\"$1\":\"\([^\"]*\)\".*/\1/"; }
+    july=$(($(date +%Y) + 1))-07
 
-    hal=$(call $HARBORMASTER_TOKEN /people '{"name": "Hal", "role": "holder"}')
+The harbormaster registers a holder and a visitor, and gives the holder two berths.
+
+    hal=$(call $HARBORMASTER_TOKEN /people '{"name": "Hal", "role": "holder"}'); echo "$hal"
+    # {"id":"…","name":"Hal","role":"holder","has_token":true,"token":"…"} 201
+    hal_id=$(echo "$hal" | field id)
     holder=$(echo "$hal" | field token)
     visitor=$(call $HARBORMASTER_TOKEN /people '{"name": "Vic", "role": "visitor"}' | field token)
-    call $HARBORMASTER_TOKEN /berths '{"name": "B12", "holder": "'$(echo "$hal" | field id)'",
+
+    call $HARBORMASTER_TOKEN /berths '{"name": "A1", "holder": "'$hal_id'",
       "length_m": 12, "width_m": 4, "depth_m": 2.5}'
+    # {"name":"A1","holder":"…","length_m":12.00,"width_m":4.00,"depth_m":2.50} 201
+    call $HARBORMASTER_TOKEN /berths '{"name": "B2", "holder": "'$hal_id'",
+      "length_m": 14, "width_m": 4, "depth_m": 2.5}'
+    # {"name":"B2","holder":"…","length_m":14.00,"width_m":4.00,"depth_m":2.50} 201
 
-    call $holder /berths/B12/release '{"from": "2028-07-01", "until": "2028-07-15"}'
-    call $visitor '/vacancies?arrival=2028-07-03&departure=2028-07-06&length_m=10&beam_m=3.4&draft_m=1.8'
-    call $visitor /stays '{"berth": "B12", "arrival": "2028-07-03", "departure": "2028-07-06",
-      "boat": {"name": "Tern", "length_m": 10, "beam_m": 3.4, "draft_m": 1.8}}'
+Hal releases A1 from July 1 until the morning of July 8, and B2 from July 6 until July 15.
 
-The holder can't come home on the 5th (409 `would_evict`), but can on the 6th:
+    call $holder /berths/A1/release '{"from": "'$july-01'", "until": "'$july-08'"}'
+    # 204
+    call $holder /berths/B2/release '{"from": "'$july-06'", "until": "'$july-15'"}'
+    # 204
 
-    call $holder /berths/B12/take-back '{"from": "2028-07-05", "until": "2028-07-15"}'
-    call $holder /berths/B12/take-back '{"from": "2028-07-06", "until": "2028-07-15"}'
+Vic looks for a berth for July 1 to 3 that fits his boat, Tern, and books it.
 
-If no one berth is free for a whole stay, `/plan` takes the same query as `/vacancies`, and gives
-`legs` that can be sent to `/stays` with the `boat`.
+    size='length_m=10&beam_m=3.4&draft_m=1.8'
+    boat='{"name": "Tern", "length_m": 10, "beam_m": 3.4, "draft_m": 1.8}'
+    call $visitor "/vacancies?arrival=$july-01&departure=$july-03&$size"
+    # {"items":[{"berth":"A1","length_m":12.00,"width_m":4.00,"depth_m":2.50}]} 200
+    call $visitor /stays '{"boat": '"$boat"',
+      "berth": "A1", "arrival": "'$july-01'", "departure": "'$july-03'"}'
+    # {"id":"…","visitor":"…","berth":"A1",
+    #  "boat":{"name":"Tern","length_m":10.00,"beam_m":3.40,"draft_m":1.80},
+    #  "arrival":"2028-07-01","departure":"2028-07-03",
+    #  "legs":[{"berth":"A1","arrival":"2028-07-01","departure":"2028-07-03"}],
+    #  "status":"confirmed"} 201
 
-## Keeping the data
-**Watch `GET /healthz`.** Once a write has got 503 because the data can't be saved, it gives 503
-within a second, until saving works again or the desk is restarted. The desk keeps trying by itself,
-so it needs no further write to recover. The check can't tell that the data folder has gone until a
-write fails. It still passes if the disk is full or hangs, so also watch for writes that get 507 or
-504.
+He also wants July 5 to 10, but no one berth is free for all of it. So he asks for a plan, which
+splits the stay into *legs*. A leg is a run of nights in one berth.
 
-**After the first run, always start the desk with `DATA_THERE=1`.** It then refuses to start if its
-data folder is missing or empty. Without that, it opens an empty marina, and only warns in its log.
+    call $visitor "/vacancies?arrival=$july-05&departure=$july-10&$size"
+    # {"items":[]} 200
+    call $visitor "/plan?arrival=$july-05&departure=$july-10&$size"
+    # {"legs":[{"berth":"A1","arrival":"2028-07-05","departure":"2028-07-08"},
+    #  {"berth":"B2","arrival":"2028-07-08","departure":"2028-07-10"}],
+    #  "nights_without_berth":[]} 200
 
-To take a backup, stop the desk, copy its whole data folder, and start it again. Run these in the
-shell that started it, and then keep a copy of backup.tar.gz on another machine:
+He books both legs as one stay.
 
-    kill "$desk"; wait "$desk"
-    (umask 077; tar -czf backup.new -C "${DATA:-data}" . && sync && mv backup.new backup.tar.gz)
-    DATA_THERE=1 tmp/main & desk=$!
+    call $visitor /stays '{"boat": '"$boat"', "legs": [
+      {"berth": "A1", "arrival": "'$july-05'", "departure": "'$july-08'"},
+      {"berth": "B2", "arrival": "'$july-08'", "departure": "'$july-10'"}]}'
+    # {"id":"…","visitor":"…","berth":"A1",
+    #  "boat":{"name":"Tern","length_m":10.00,"beam_m":3.40,"draft_m":1.80},
+    #  "arrival":"2028-07-05","departure":"2028-07-10",
+    #  "legs":[{"berth":"A1","arrival":"2028-07-05","departure":"2028-07-08"},
+    #  {"berth":"B2","arrival":"2028-07-08","departure":"2028-07-10"}],"status":"confirmed"} 201
 
-To restore it, which sets aside any data folder that's there:
+Hal wants to come home early. He can't have B2 back on the 9th, since that would put Vic out, but he
+can on the 10th.
 
-    kill "$desk"; wait "$desk"
-    folder=${DATA:-data}
-    gzip -t backup.tar.gz &&
-      { [ ! -e "$folder" ] || mv "$folder" "${folder%/}.old-$(date +%s)"; } &&
-      mkdir -m 700 "$folder" && tar -xzf backup.tar.gz -C "$folder" && sync
-    DATA_THERE=1 tmp/main & desk=$!
+    call $holder /berths/B2/take-back '{"from": "'$july-09'", "until": "'$july-15'"}'
+    # {"error":"would_evict","message":"A visitor is confirmed for some of those nights."} 409
+    call $holder /berths/B2/take-back '{"from": "'$july-10'", "until": "'$july-15'"}'
+    # 204
 
-That loses whatever was saved after the backup, so a token that was withdrawn or replaced since then
-works again.
-
-**A copy that's cut short can open with stays missing,** and the desk won't say so. That can happen
-to data from a desk that was killed or still running, so only back up after a clean stop. Check
-`GET /stays` after a restore.
+When you've finished, stop the desk with `kill "$desk"`.
 
 ## How the desk works
 - **Nights.** A night goes by the date on which it begins, and a period doesn't include the night of
   its last date. So one boat may arrive on the day that another leaves. Nights can be released
   and booked from tonight to three years (1,096 nights) ahead, by the date in the marina's time
   zone. That's UTC until the harbormaster sets it.
-- **The past.** Remeasuring a berth or handing it over makes that day's date final. So does
-  canceling a stay or correcting its boat, but only if its first night has passed. If a new time
-  zone or the machine's clock then gives an earlier date, the marina keeps its own until the clocks
-  catch up.
+- **Final dates.** Once a date is *final*, the marina's date never goes back before it, and not even
+  the harbormaster can undo that. If a new time zone or the machine's clock gives an earlier date,
+  the marina keeps its own until the clocks catch up. Remeasuring a berth or handing it over makes
+  that day's date final. So does canceling a stay or correcting its boat, even to the same boat, but
+  only if its first night has passed.
 - **Fit.** A berth must be 0.50 m longer than the boat, 0.40 m wider than its beam, and 0.30 m
   deeper than its draft at the lowest tide. Measurements are in meters, with up to two decimals.
 - **Ranking.** The shortest suitable berth comes first, then the narrowest, then the shallowest,
@@ -150,8 +162,11 @@ one or `{}`. An empty query field gets 400 too, except `cursor`, where it means 
 `/healthz` ignores whatever it's sent.
 
 A list is `{"items": […], "next": …}`. Pass `next` as `?cursor=` for the following page, and set
-its size with `?limit=` (100, at most 500). Vacancies come in one page. A cursor that isn't the
-list's own gets its first page.
+its size with `?limit=` (100, at most 500). Vacancies come in one page.
+
+A cursor only marks a place, and doesn't remember the rest of its query. So one from a berth's
+nights carries on from that place even if you now send an earlier `from`. A cursor from another
+berth's nights gets the first page, and so does text that isn't a cursor.
 
 To retry a write safely, send the same `Idempotency-Key` header each time, within a day of the first
 try. After that it's a new request. A retry gets the first reply, even if the stay has since been
@@ -162,6 +177,56 @@ marina's rules give 409 with `does_not_fit`, `not_free`, `would_evict`, `would_n
 `already_canceled`, `stay_over` or `name_taken`. A visitor who already has 10,000 stays gets 409
 `conflict`. Any visitor may try to book any berth, so a booking's refusal shows whether the berth
 exists and whether their boat fits it.
+
+## Running it for a marina
+`HARBORMASTER_TOKEN` is what the harbormaster signs in with, and needs at least 16 characters. The
+desk listens on `HOST` and `PORT` (127.0.0.1 and 8080), and keeps its data in the folder `DATA`
+(data/).
+
+**Keep the machine's clock right, and check `GET /marina` before you open the desk.** If the clock
+is a year ahead, one remeasuring or one handover makes that date final. So does canceling or
+correcting a stay that seems to be under way. Nobody can then book, cancel or take back a night of
+the coming year, even once the clock is right. That year's stays look as if they're over, so their
+berths can be made too small or handed over. The only way back is to restore a backup, which loses
+what was saved since.
+
+**Take a backup before you first run this release on older data.** If the data is from before stays
+had legs, each stay becomes a stay of one leg, and the older release won't open it after that. If
+it's from a release that didn't make dates final, its past nights can come back until a date is made
+final. So check the date after that upgrade, and save any berth's measurements again.
+
+## Keeping the data
+**Watch `GET /healthz`.** Once a write has got 503 because the data can't be saved, it gives 503
+within a second, until saving works again or the desk is restarted. The desk keeps trying by itself,
+so it needs no further write to recover. The check can't tell that the data folder has gone until a
+write fails. It still passes if the disk is full or hangs, so also watch for writes that get 507 or
+504.
+
+**After the first run, always start the desk with `DATA_THERE=1`.** It then refuses to start if its
+data folder is missing or empty. Without that, it opens an empty marina, and only warns in its log.
+
+To take a backup, stop the desk, copy its whole data folder, and start it again. Run these in the
+shell that started it, and then keep a copy of backup.tar.gz on another machine:
+
+    kill "$desk"; wait "$desk"
+    (umask 077; tar -czf backup.new -C "${DATA:-data}" . && sync && mv backup.new backup.tar.gz)
+    DATA_THERE=1 tmp/main & desk=$!
+
+To restore it, which sets aside any data folder that's there:
+
+    kill "$desk"; wait "$desk"
+    folder=${DATA:-data}
+    gzip -t backup.tar.gz &&
+      { [ ! -e "$folder" ] || mv "$folder" "${folder%/}.old-$(date +%s)"; } &&
+      mkdir -m 700 "$folder" && tar -xzf backup.tar.gz -C "$folder" && sync
+    DATA_THERE=1 tmp/main & desk=$!
+
+That loses whatever was saved after the backup, so a token that was withdrawn or replaced since then
+works again.
+
+**A copy that's cut short can open with stays missing,** and the desk won't say so. That can happen
+to data from a desk that was killed or still running, so only back up after a clean stop. Check
+`GET /stays` after a restore.
 
 ## What's proved, and what's tested
 These are **proved** of every change that any route can save, however the clock or the time zone
