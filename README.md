@@ -229,82 +229,68 @@ to data from a desk that was killed or still running, so only back up after a cl
 `GET /stays` after a restore.
 
 ## What's proved, and what's tested
+A *proved* rule has been shown by the compiler to hold for every input. A *tested* one has only been
+tried on some.
+
 These are **proved** of every change that any route can save, however the clock or the time zone
-moves (src/rules.stet):
-- A boat is only booked into a berth that it fits, with the clearances above. It still fits on each
-  night to come after a correction or a remeasuring.
-- A stay only takes nights that were released and free, and each released night to come was released
-  by the berth's present holder.
-- A confirmed stay has exactly one berth booked on each night from its arrival to its departure,
-  which is that of its leg.
-- No two stays hold one berth on the same night.
-- A stay keeps its nights, in every leg, unless its visitor or the harbormaster cancels it.
-- Only its visitor or the harbormaster changes a stay's boat, and not once it's canceled or over.
-  The stay then keeps its visitor, its legs, its status and its nights.
+moves. The rows that a change edits are also checked as it's saved (src/rules.stet).
+- A boat fits its berth, with the clearances above, when it's booked and on every night to come.
+- A stay only takes free nights that the berth's holder released. A confirmed stay has exactly one
+  berth on each of its nights, and no two stays hold one berth on the same night.
+- A stay keeps its legs and its nights unless its visitor or the harbormaster cancels it. Only they
+  can correct its boat, and a correction changes nothing else about it.
 - Only the holder takes nights back, unless the berth changes hands. Only the harbormaster changes
   berths, people or the time zone.
-- No change touches a night that's past. Once an existing berth has been changed, or a stay whose
-  first night has passed, the date never goes back before that day. Changing any other stay makes no
-  date final.
+- No change touches a night that's past, and a date that's final stays final.
 
 These are **proved** of the functions that the routes call:
-- A search finds exactly the berths that a visitor's booking would be accepted in at that moment,
-  in the order above.
-- A plan's legs cover the dates that were asked for, and a visitor's booking of them would be
-  accepted at that moment. If any one stay could be booked for those dates, there's a plan, and it
-  has the fewest legs possible. `nights_without_berth` is exactly the nights with no free berth that
-  fits.
-- Each movement that's listed is a real one, with the stay's own boat and berths.
+- A search finds exactly the berths that could be booked at that moment, in the order above.
+- A plan can be booked as offered at that moment, and has the fewest legs possible. There's one
+  whenever any legs could be booked, and its `nights_without_berth` is exact.
 - A release, a take-back, a booking, a cancellation, a correction, a remeasuring or a handover is
-  only refused for the reasons on this page: it's the wrong person, berth or stay, or the dates, the
-  fit or the nights rule it out.
-- A correction saves the boat that it's given, and changes no other stay and no night.
+  only refused for the reasons on this page.
 - A cancellation or a correction makes the date final exactly when the stay's first night has
-  passed, even if the boat is the same.
+  passed.
+- Each movement that's listed is a real one.
 - Nobody but the harbormaster can look up or list another person's stays or berths, or ask for the
-  nights of another person's berth. Two parts of this are only tested: that a berth's list of nights
-  has no other berth's in it, and that only the harbormaster sees the movements.
-- When a holder or a visitor looks up a berth or a stay, searches, or has a write refused, the
-  answer gives away nothing about anyone else's stay, except which nights are booked
-  (src/privacy.stet).
+  nights of another person's berth.
+- A holder or a visitor who looks up one berth or stay, searches, or has a write refused learns
+  nothing about anyone else's stay, except which nights are booked (src/privacy.stet).
 
 **Where the proofs stop:**
 - They trust sign-in and the store. They don't cover how a route reads a request or writes its
   reply.
+- Two refusals are outside them, and are checked as each change is saved. One is the limit of 10,000
+  stays, which can refuse a booking that a search or a plan offered. The other is for a token that
+  has just been withdrawn.
 - Fit goes by the measurements that were saved. If a correction is refused because the real boat is
   too large, the stay is still confirmed, with the old boat, until someone cancels it.
 - "Past" and "to come" go by the marina's date. If the machine's clock runs ahead, a stay can look
   as if it's over, and its berth can then be made too small or handed over.
-- They start from an empty marina. If your data is from a release that didn't make dates final (see
-  "The past"), its past nights can come back until a date is made final. So after that upgrade,
-  check the date, and save any berth's measurements again.
+- They start from an empty marina, so they don't vouch for data that an older release wrote. See
+  "Running it for a marina" before you upgrade.
 - Times aren't secret. An id shows when it was made, and sorts after the one before. So a visitor
   can tell that somebody booked or was registered in the same millisecond as they did. If the clock
   or the time zone goes back, an id or the marina's date can show when the last such change was.
   Until the clock catches up, ids also show how many bookings and registrations came between them.
 
-These are **checked as each change is saved:** the rules in src/rules.stet about the rows that it
-edits, the limit of 10,000 stays for a visitor, which can refuse a booking that a search or a plan
-offered, and that the caller's token hasn't been withdrawn.
-
 These are **only tested**:
-- That any other fair request is accepted, and that a reply shows what was saved.
-- Which plan wins among those with the fewest legs, and which legs get `bad_legs`.
-- Which refusal a correction gets, and that a corrected stay keeps its place in the lists and
-  doesn't count again toward the limit.
-- That saving the same measurements again also makes the date final.
-- That a day's movements leave none out, and that stays from before legs are read correctly.
-- That plans, the lists of stays and of nights, and the replies as they're sent, don't give away
-  another visitor's boat, who they are, where their stay begins or ends, or a stay that they
-  canceled.
-- That every route refuses a field that it doesn't take, and that a search reads a measurement as a
+- Any other fair request is accepted, a reply shows what was saved, and a bad request gets the right
+  refusal. That includes `bad_legs`, and a field that a route doesn't take.
+- The right plan wins among those with the fewest legs, and a search reads a measurement as a
   booking does.
-- What `/healthz` says.
-- Sign-in, who may see the list of people, and turning dates and time zones into nights.
-- That requests which arrive together take effect one at a time, and that what was acknowledged
-  survives a crash, a power loss or a full disk.
+- A day's movements leave none out, a berth's list of nights has no other berth's in it, and only
+  the harbormaster sees the movements and the list of people.
+- Plans, the lists of stays and of nights, and the replies as they're sent give away nothing about
+  another visitor's stay, except which nights are booked.
+- A corrected stay keeps its place in the lists, and doesn't count again toward the limit.
+- Saving the same measurements again also makes the date final.
+- Sign-in, time zones and `/healthz` work as described, and stays from before legs are read
+  correctly.
+- Requests that arrive together take effect one at a time, and what was acknowledged survives a
+  crash, a power loss or a full disk.
 
-The tests run the whole server in a simulation, and compare it with a plain model. Plans are also
-compared with the best of every possible way. One test runs the built program with 1,000 berths that
-are each released for three years, and has it plan those years in under two seconds. Another moves
-and removes its data folder, and runs this page's commands for a backup and a restore.
+`stet prove` checks the proofs, and `stet test --scripts` runs the tests. Those run the whole server
+in a simulation and compare it with a plain model, and compare plans with the best of every possible
+way. They also have the built program plan three years across 1,000 berths in under two seconds, and
+run this page's example and its commands for a backup and a restore.
