@@ -37,10 +37,6 @@ proof fn ways_are_the_bookable_legs(
     if spans(rival, period) and state.can_book(boat, rival, today) {
       is_way(choices, rival, period.from, period.until)
     }
-  } by {
-    if spans(rival, period) and state.can_book(boat, rival, today) {
-      bookable_legs_are_a_way(state, choices, boat, rival, period, today)
-    }
   }
 }
 
@@ -59,19 +55,6 @@ proof fn ways_can_be_booked(
   prove every leg in legs { state.can_book_leg(boat, leg, today) } by {
     prove state.has_room(leg.berth, boat, leg.arrival)
   }
-}
-
-proof fn bookable_legs_are_a_way(
-  state: State,
-  choices: [Choice],
-  boat: BoatSize,
-  legs: Legs,
-  period: Period,
-  today: Day,
-) {
-  require state.are_choices_for(choices, boat, period)
-  require spans(legs, period), state.can_book(boat, legs, today)
-  claim is_way(choices, legs, period.from, period.until)
 }
 
 spec fn is_free_among(choices: [Choice], name: BerthName, day: Day) -> Bool {

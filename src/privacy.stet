@@ -88,16 +88,9 @@ pub fn others_stays_change_no_answer(
     :book(boat, legs) => {
       // A proof can't compare two runs of a loop, so these steps compare them leg by leg. Which leg
       // is refused, and why, goes by the free nights, and not by who has the others.
-      today = one.today(tx.now)
+      spec today = one.today(tx.now)
       prove every leg in legs {
         one.can_book_leg(boat.size, leg, today) == other.can_book_leg(boat.size, leg, today)
-      }
-
-      prove every leg in legs {
-        if one.require_bookable(boat.size, leg, today) fails error.Error(in_one) {
-          other.require_bookable(boat.size, leg, today) fails error.Error(in_other)
-            and identical(in_one, in_other)
-        }
       }
 
       prove if one.bookable_legs(boat.size, legs, today) fails error.Error(in_one)
